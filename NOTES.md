@@ -1,0 +1,27 @@
+# Notes
+
+## Open questions
+- **What is the plan that the runner has fallen behind?** The caller gives no plan of its own, so
+  it's taken to be the target finish at an even pace, and elevation only decides who gets what share
+  of the difference. A runner who is exactly on plan is therefore given the same pace uphill and
+  down. A first plan that already allowed for hills could put descents at the cap, and climbs would
+  then have to take the larger share, which the spec rules out.
+- **What if the runner has finished early?** No kilometres are left to add up to the target minus
+  the elapsed time. The plan is empty, with no shortfall, and its finish is the real one.
+- **What does the coaching service look like?** The spec names no API, so README.md defines one.
+- **How much smaller is a climb's share?** The spec gives no figure. The one in README.md is a guess
+  that a coach should look at.
+
+## Rules that must always hold
+1. If I can still make my target, the kilometres that I have left add up to it, to the millisecond.
+2. If I can't, I'm given the fastest plan that my cap allows, and told exactly how late I'll be.
+3. I'm never asked to run a kilometre faster than my cap.
+4. Of two kilometres of equal length, I'm never asked to run the one with more climb faster.
+5. My plan starts from the furthest split that I've run. If the splits can't be fetched, or they
+   contradict that one, I get a failure and not a plan that's built on a guess.
+
+## Other rules
+- A short kilometre's time at the cap is rounded up, so rounding never breaks the cap.
+- Two kilometres with the same length and climb may differ by a millisecond, to make the total
+  exact. The earlier one gets the extra millisecond.
+- There's no slowest pace. A runner who is far ahead is given all of the spare time.

@@ -3,3 +3,102 @@
 pub module
 
 must be proved
+must only panic explicitly
+
+import ./course { climbs_are_never_faster, distance_m, is_within_cap }
+import ./splits { furthest, is_furthest }
+import ./spread { Pacing }
+
+pub type Millis = course.Millis
+pub type Pace = course.Pace
+pub type Length = course.Length
+pub type Climb = course.Climb
+pub type Kilometre = course.Kilometre
+pub type Split = splits.Split
+pub type SplitError = splits.SplitError
+
+// The kilometres in the order that they're run.
+pub type Course = List<Kilometre> where it.size > 0
+
+// `cap` is the runner's fastest sustainable pace, in milliseconds for each kilometre.
+pub data Race { course: Course, target_ms: Millis, cap: Pace }
+
+pub data Plan {
+  km_done: Size,
+  elapsed_ms: Millis,
+  lost_ms: Int,  // How far the runner is behind an even pace. It's negative if they're ahead.
+  times_ms: List<Millis>,  // `times_ms[i]` is for `course[km_done + i]`.
+  finish_ms: Millis,
+  shortfall_ms: Millis,  // The time that can't be recovered.
+}
+
+// Even the earliest finish is more milliseconds than an Int holds.
+pub data FinishTooLate {}
+
+FinishTooLate is Shown {
+  fn text(self) -> Text { "the finish time is too large to represent" }
+}
+
+// Plans the rest of a race from the splits recorded so far, which may be in any order.
+pub fn rebalance(race: Race, recorded: [Split]) -> Plan fails SplitError | FinishTooLate {
+  // There's a plan whenever the splits make sense, and it starts from the furthest of them.
+  claim succeeds == any last in recorded + [Split { km: 0, elapsed_ms: 0 }] {
+    is_furthest(last, recorded)
+      and last.km <= race.course.size
+      and race.earliest_finish_ms(last.km, last.elapsed_ms) <= Int.max_value()
+  }
+
+  claim if succeeds {
+    is_furthest(Split { km: result.km_done, elapsed_ms: result.elapsed_ms }, recorded)
+  }
+
+  claim if succeeds { result.follows_the_rules(race) }
+
+  last = furthest(recorded, race.course.size)
+  remaining = race.course[last.km..]
+  fastest_ms = remaining.sum(km => i128(km.fastest_ms(race.cap)))
+  earliest_finish_ms = Millis.of(fastest_ms + last.elapsed_ms) else fail FinishTooLate {}
+
+  // Once the race is over, there's nothing left to spend any spare time on.
+  finish_ms = if remaining.is_empty() {
+    last.elapsed_ms
+  } else {
+    max(race.target_ms, earliest_finish_ms)
+  }
+
+  pacing = Pacing.new(race.target_ms, distance_m(race.course), race.cap)
+  Plan {
+    km_done: last.km,
+    elapsed_ms: last.elapsed_ms,
+    lost_ms: last.elapsed_ms - race.even_pace_ms(last.km),
+    times_ms: pacing.spread(finish_ms - last.elapsed_ms, remaining),
+    finish_ms,
+    shortfall_ms: max(finish_ms - race.target_ms, 0),
+  }
+}
+
+// When a runner who kept an even pace to the target would have finished this many kilometres.
+fn Race.even_pace_ms(self, km_done: Size) -> Millis {
+  require km_done <= @course.size
+
+  Int(i128(@target_ms) * distance_m(@course[..km_done]) / distance_m(@course))
+}
+
+spec fn Race.earliest_finish_ms(self, km_done: Int, elapsed_ms: Int) -> Int {
+  if not 0 <= km_done <= @course.size { return elapsed_ms }
+  elapsed_ms + @course[km_done..].sum(km => km.fastest_ms(@cap))
+}
+
+// The rules of SPEC.md.
+pub spec fn Plan.follows_the_rules(self, race: Race) -> Bool {
+  if @km_done + @times_ms.size != race.course.size { return false }
+
+  remaining = race.course[@km_done..]
+  fastest_ms = remaining.sum(km => km.fastest_ms(race.cap))
+  allowed_ms = race.target_ms - @elapsed_ms
+  (remaining.is_empty() or @times_ms.sum() == max(allowed_ms, fastest_ms))
+    and @shortfall_ms == max(fastest_ms - allowed_ms, 0)
+    and @finish_ms == @elapsed_ms + @times_ms.sum()
+    and climbs_are_never_faster(remaining, @times_ms)
+    and every i, km in remaining { is_within_cap(km, @times_ms[i], race.cap) }
+}

@@ -22,6 +22,8 @@
 
 ## Other rules
 - A short kilometre's time at the cap is rounded up, so rounding never breaks the cap.
+- Other times are rounded down, and the fractions are shared out again, so a kilometre with a large
+  share may get up to a millisecond from each of the others.
 - Two kilometres with the same length and climb may differ by a millisecond, to make the total
   exact. The earlier one gets the extra millisecond.
 - There's no slowest pace. A runner who is far ahead is given all of the spare time.

@@ -1,0 +1,26 @@
+// What must never happen to a runner, stated without the package's own rules and helpers.
+
+import ./rebalancer { Millis, Race, Split, rebalance }
+
+// Nobody is told that time is lost for good if some other way of running the rest, within the cap,
+// would get any of it back.
+pub proof fn never_gives_up_too_soon(race: Race, recorded: [Split], other_ms: [Millis]) {
+  claim if rebalance(race, recorded) returns plan
+      and plan.shortfall_ms > 0
+      and is_legal(race, plan.km_done, other_ms) {
+    plan.elapsed_ms + other_ms.sum() >= race.target_ms + plan.shortfall_ms
+  }
+}
+
+// Nobody who is still running is pushed to beat their target, or given no time for a kilometre.
+pub proof fn never_asks_too_much(race: Race, recorded: [Split]) {
+  claim if rebalance(race, recorded) returns plan and plan.km_done < race.course.size {
+    plan.elapsed_ms + plan.times_ms.sum() >= race.target_ms
+      and every time in plan.times_ms { time > 0 }
+  }
+}
+
+spec fn is_legal(race: Race, km_done: Size, times_ms: [Millis]) -> Bool {
+  km_done + times_ms.size == race.course.size
+    and every i, time in times_ms { time * 1000 >= race.cap * race.course[km_done + i].length_m }
+}

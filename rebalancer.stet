@@ -5,6 +5,9 @@ pub module
 must be proved
 must only panic explicitly
 
+import error
+import grants
+import json { Json }
 import ./course { climbs_are_never_faster, distance_m, is_within_cap }
 import ./splits { furthest, is_furthest }
 import ./spread { Pacing }
@@ -37,6 +40,32 @@ pub data FinishTooLate {}
 
 FinishTooLate is Shown {
   fn text(self) -> Text { "the finish time is too large to represent" }
+}
+
+// `splits` has no default, or some other document would pass for a runner who hasn't started.
+data SplitsReply is Json { splits: List<Split> }
+
+// The name that the package asks `grants.Site` for.
+pub const service_name = "coaching"
+
+// Fetches a run's splits from the coaching service, and plans the rest of the race. By default it
+// makes one try, since a caller that follows a race will soon ask again.
+pub fn fetch_plan(
+  race: Race,
+  run_id: Str,
+  client: grants.SiteClient = grants.site(service_name),
+) -> Plan fails error.Error | SplitError | FinishTooLate uses grants.Site, Clock, tasks {
+  claim if succeeds { result.follows_the_rules(race) }
+
+  rebalance(race, fetch_splits(run_id, client))
+}
+
+// Returns a run's splits as the service sent them.
+pub fn fetch_splits(
+  run_id: Str,
+  client: grants.SiteClient = grants.site(service_name),
+) -> List<Split> fails error.Error uses grants.Site, Clock, tasks {
+  client.get_json<SplitsReply>("/runs/{run_id}/splits").splits
 }
 
 // Plans the rest of a race from the splits recorded so far, which may be in any order.

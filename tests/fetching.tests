@@ -1,0 +1,82 @@
+// What the package sends to the coaching service, and what it makes of each kind of reply.
+
+import error
+import grants { FakeSite }
+import rebalancer { FinishTooLate, Kilometre, Race, fetch_plan }
+import web
+
+with grants.Site = FakeSite {}
+
+const race = Race { course: [Kilometre {}, Kilometre {}], target_ms: 600_000, cap: 280_000 }
+const one_split = `{"runner":"Ann","splits":[{"km":1,"elapsed_ms":310000,"heart_rate":150}]}`
+
+test "one GET fetches the splits, and fields that aren't needed are skipped" {
+  grants.Site.replies = [web.reply(200, one_split)]
+  expect fetch_plan(race, "ann").times_ms == [290_000]
+
+  [request] = grants.Site.sent else panic("one request was sent")
+  expect request.service == "coaching" and request.method == "GET"
+  expect request.path == "/runs/ann/splits"
+}
+
+test "a run's id can't reach another path" {
+  expect fetch_plan(race, "a/b?c#d") fails error.Error { .. }
+  expect fetch_plan(race, each("..", "../admin")) fails error.Error { .. }
+  expect grants.Site.sent.map(request => request.path) == ["/runs/a%2Fb%3Fc%23d/splits"]
+}
+
+test "an unknown run is missing, and isn't planned from the start" {
+  expect fetch_plan(race, "nobody") fails error.Error { cause: :missing, .. }
+}
+
+test "a call that goes wrong is a failure, and isn't tried again" {
+  grants.Site.replies = [
+    each(web.reply(401), web.reply(503, one_split), :timed_out, :not_sent(:not_granted)),
+    web.reply(200, one_split),
+  ]
+  expect fetch_plan(race, "ann") fails error.Error { .. }
+}
+
+test "a caller's client can retry" {
+  grants.Site.replies = [web.reply(503), web.reply(200, one_split)]
+  client = grants.SiteClient { service: rebalancer.service_name, retry: web.Retry {} }
+  expect fetch_plan(race, "ann", client).times_ms == [290_000]
+}
+
+test "a reply that isn't a list of whole, unsigned splits is refused" {
+  body = each(
+    "",
+    "<html>",
+    `{}`,
+    `{"splits":[{"km":1}]}`,
+    `{"splits":[{"km":-1,"elapsed_ms":310000}]}`,
+    `{"splits":[{"km":1,"elapsed_ms":-1}]}`,
+    `{"splits":[{"km":1,"elapsed_ms":310000.5}]}`,
+    `{"splits":[{"km":1,"elapsed_ms":9223372036854775808}]}`,
+    `{"splits":[{"km":1,"elapsed_ms":310000}`,
+  )
+  grants.Site.replies = [web.reply(200, body)]
+  expect fetch_plan(race, "ann") fails error.Error { .. }
+}
+
+test "splits that can't be planned from are refused" {
+  grants.Site.replies = [
+    web.reply(200, `{"splits":[{"km":3,"elapsed_ms":900000}]}`),
+    web.reply(200, `{"splits":[{"km":1,"elapsed_ms":9223372036854775807}]}`),
+  ]
+  expect fetch_plan(race, "ann") fails rebalancer.SplitError.past_finish(_)
+  expect fetch_plan(race, "ann") fails FinishTooLate {}
+}
+
+test "a grant for one run doesn't reach another" {
+  var http = web.FakeHttp { replies: [web.reply(200, one_split)] }
+  service = web.Client { site: web.site("https://coach.example") }
+  with Http = edit http {
+    with grants.Site = grants.allow(service, [grants.get("/runs/ann/splits")]) {
+      expect fetch_plan(race, "bo") fails error.Error { .. }
+      expect fetch_plan(race, "ann").times_ms == [290_000]
+    }
+  }
+
+  expect http.sent.size == 1
+}

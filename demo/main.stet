@@ -1,0 +1,70 @@
+// Prints a new plan for a runner who is partway through a hilly marathon. It takes the id of a run,
+// and calls the coaching service at COACH_URL.
+
+import cli
+import grants
+import rebalancer { Climb, Kilometre, Millis, Plan, Race }
+import settings
+import unicode
+import web
+
+const climbs: List<Climb> = [
+  2, -3, 0, 8, 14, 5, -12, -9, 0, 3, -2, 0, 6, 11, -4, -15, -3, 0, 1, 4, 0,
+  -6, 0, 12, 25, 38, 9, -22, -41, -14, 0, 3, 18, 30, -8, -27, -16, -5, 0, 2, -4, 0,
+]
+
+// The target is 3:30:00, and the runner can't sustain more than 4:48 for a kilometre.
+const marathon = Race {
+  course: climbs.map(climb_m => Kilometre { climb_m }) + [Kilometre { length_m: 195 }],
+  target_ms: 210 * 60_000,
+  cap: 288_000,
+}
+
+// Prints a new plan for a marathon.
+data Options { run_id: Text }
+
+Options is cli.Cli { run_id as "RUN" }
+
+fn main() -> u8 {
+  options = cli.read<Options>("demo") catch e { return cli.report(e) }
+  url = settings.url("COACH_URL") else {
+    Log.line("set COACH_URL to the coaching service's address")
+    return 2
+  }
+
+  // The package can make this one request, and no other.
+  service = web.Client { site: web.site(url) }
+  with grants.Site = grants.allow(service, [grants.get("/runs/{options.run_id}/splits")]) {
+    Console.print(report(marathon, rebalancer.fetch_plan(marathon, options.run_id)))
+  }
+
+  0
+}
+
+fn report(race: Race, plan: Plan) -> Text {
+  var rows: List<List<Text>> = [["km", "length", "climb", "time"]]
+  for i, time_ms in plan.times_ms {
+    km = race.course[plan.km_done + i]
+    rows.push(["{plan.km_done + i + 1}", "{km.length_m} m", "{km.climb_m} m", clock(time_ms)])
+  }
+
+  standing = if plan.lost_ms < 0 { "ahead" } else { "behind" }
+  outcome = if plan.shortfall_ms > 0 {
+    "{clock(plan.shortfall_ms)} can't be recovered"
+  } else {
+    "on target"
+  }
+
+  """
+    After km {plan.km_done}: {clock(plan.lost_ms.abs())} {standing}
+    {unicode.format_table(rows, [:right, :right, :right, :right]).trim_end()}
+    Finish in {clock(plan.finish_ms)}: {outcome}
+    """
+}
+
+fn clock(ms: Millis) -> Text {
+  minutes = ms / 60_000
+  seconds = "{(ms / 1000 % 60).zero_pad(2)}.{(ms % 1000).zero_pad(3)}"
+  if minutes < 60 { return "{minutes}:{seconds}" }
+  "{minutes / 60}:{(minutes % 60).zero_pad(2)}:{seconds}"
+}

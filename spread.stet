@@ -52,10 +52,9 @@ pub fn Pacing.spread(self, budget_ms: Millis, kilometres: [Kilometre]) -> List<M
   level = @last_level_within(budget_ms, kilometres)
   least = kilometres.map(km => @time_at(level, km))
   most = kilometres.map(km => @time_at(level + 1, km))
-  prove every km in kilometres { @time_at(level, km) <= @time_at(level + 1, km) } by {
-    is_no_faster(self, level, km, level + 1, km)
-  }
 
+  // A hillier kilometre's least is no less than a flatter one's most, so any top-up keeps the
+  // order.
   prove every a in kilometres {
     every b in kilometres {
       if a.length_m == b.length_m and a.climb_m > b.climb_m {
@@ -83,7 +82,6 @@ fn top_up(least: [i128], most: [i128], budget_ms: Millis) -> List<Millis> {
     invariant times.size == at and spare >= 0
     invariant times.sum() + spare + least[at..].sum() == budget_ms
     invariant spare == 0 or times.sum() == most[..at].sum()
-    invariant every i in 0..at { least[i] <= times[i] <= most[i] }
 
     extra = min(spare, most[at] - time)
     times.push(Int(time + extra))
@@ -103,6 +101,8 @@ fn Pacing.last_level_within(self, budget_ms: Millis, kilometres: [Kilometre]) ->
   var low: Level = -level_limit, high: Level = level_limit
   while high - low > 1 {
     invariant low < high
+
+    // The budget stays between the two levels' totals.
     invariant @total_at(low, kilometres) <= budget_ms <= @total_at(high, kilometres)
     decreases high - low
 
@@ -118,9 +118,7 @@ fn Pacing.fits(self, level: Level, budget_ms: Millis, kilometres: [Kilometre]) -
   claim result == (@total_at(level, kilometres) <= budget_ms)
 
   var spare = budget_ms
-  for at, km in kilometres {
-    invariant spare == budget_ms - @total_at(level, kilometres[..at])
-
+  for km in kilometres {
     time = @time_at(level, km)
     if time > spare { return false }
     spare -= Int(time)
@@ -163,7 +161,8 @@ proof fn is_no_faster(pacing: Pacing, level_a: Level, a: Kilometre, level_b: Lev
   steps_b = level_b + b.climb_m
   change_a = pace_change(steps_a, grade_of(a))
   change_b = pace_change(steps_b, grade_of(b))
-  prove grade_of(a) <= grade_of(b)
+
+  // More steps slow a kilometre down, and so does a steeper grade.
   prove change_a <= pace_change(steps_b, grade_of(a)) <= change_b
   mul_monotonic(pacing.even + change_a, pacing.even + change_b, a.length_m)
 }

@@ -32,6 +32,7 @@ fn main() {
 ```
 
 After a first kilometre of 5:30, that prints `run [292000, 290000, 288000], and finish 0 ms late`.
+If your program has limits, they need `may connect to $COACH_URL with COACH_TOKEN`.
 
 | Call | What it does |
 |-|-|

@@ -19,9 +19,11 @@
 4. Of two kilometres of equal length, I'm never asked to run the one with more climb faster.
 5. My plan starts from the furthest split that I've run. If the splits can't be fetched, or they
    contradict that one, I get a failure and not a plan that's built on a guess.
+6. I'm told how far I am behind an even pace, over the metres that I've really run.
 
 ## Other rules
 - A short kilometre's time at the cap is rounded up, so rounding never breaks the cap.
+- `lost_ms` is rounded up, so a runner who is behind by any fraction is told that they're behind.
 - Other times are rounded down, and the fractions are shared out again, so a kilometre with a large
   share may get up to a millisecond from each of the others.
 - Two kilometres with the same length and climb may differ by a millisecond, to make the total

@@ -20,6 +20,16 @@ pub proof fn never_asks_too_much(race: Race, recorded: [Split]) {
   }
 }
 
+// Nobody is told that they're behind if an even pace from here would meet their target, or that
+// they aren't if it would miss it.
+pub proof fn never_misleads_about_being_behind(race: Race, recorded: [Split]) {
+  claim if rebalance(race, recorded) returns plan {
+    left_m = race.course[plan.km_done..].sum(km => km.length_m)
+    course_m = race.course.sum(km => km.length_m)
+    (plan.lost_ms > 0) == (race.target_ms * left_m > (race.target_ms - plan.elapsed_ms) * course_m)
+  }
+}
+
 spec fn is_legal(race: Race, km_done: Size, times_ms: [Millis]) -> Bool {
   km_done + times_ms.size == race.course.size
     and every i, time in times_ms { time * 1000 >= race.cap * race.course[km_done + i].length_m }

@@ -82,6 +82,7 @@ pub fn rebalance(race: Race, recorded: [Split]) -> Plan fails SplitError | Finis
   }
 
   claim if succeeds { result.follows_the_rules(race) }
+  claim if succeeds { result.reports_lost_time(race) }
 
   last = furthest(recorded, race.course.size)
   remaining = race.course[last.km..]
@@ -130,4 +131,15 @@ pub spec fn Plan.follows_the_rules(self, race: Race) -> Bool {
     and @finish_ms == @elapsed_ms + @times_ms.sum()
     and climbs_are_never_faster(remaining, @times_ms)
     and every i, km in remaining { is_within_cap(km, @times_ms[i], race.cap) }
+}
+
+// Whether `lost_ms` is how far the runner is behind an even pace, rounded up. The metres are added
+// up here, so that a slip in `distance_m` can't change the rule too.
+pub spec fn Plan.reports_lost_time(self, race: Race) -> Bool {
+  if @km_done > race.course.size { return false }
+
+  run_m = race.course[..@km_done].sum(km => km.length_m)
+  course_m = race.course.sum(km => km.length_m)
+  due_ms = @elapsed_ms - @lost_ms
+  due_ms * course_m <= race.target_ms * run_m < (due_ms + 1) * course_m
 }

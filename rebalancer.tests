@@ -30,6 +30,21 @@ test "a runner who is ahead gets the spare time back" {
   expect plan.times_ms == [312_000, 310_000, 308_000] and plan.lost_ms == -30_000
 }
 
+test "lost time goes by the metres that were run, after a short kilometre in mid-course" {
+  course = [1000, 400, 1000, 1000].map(length_m => Kilometre { length_m })
+  race = Race { course, target_ms: 3400 * 300, cap: 280_000 }
+  expect plan_at(race, 1, 310_000).lost_ms == 10_000
+  expect plan_at(race, 2, 430_000).lost_ms == 10_000
+  expect plan_at(race, 3, 710_000).lost_ms == -10_000
+  expect plan_at(race, 4, 1_020_000).lost_ms == 0
+}
+
+test "a fraction of a millisecond behind counts as one, and a fraction ahead as none" {
+  race = race_over([0, 0, 0], target_ms: 900_002)
+  expect plan_at(race, 1, 300_001).lost_ms == 1
+  expect plan_at(race, 1, 300_000).lost_ms == 0
+}
+
 test "the shortfall starts at the first millisecond that can't be recovered" {
   late_ms = each(0, 1, 5_000_000)
   plan = plan_at(hilly_race(), 1, 360_000 + late_ms)

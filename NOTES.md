@@ -20,6 +20,7 @@
 5. My plan starts from the furthest split that I've run. If the splits can't be fetched, or they
    contradict that one, I get a failure and not a plan that's built on a guess.
 6. I'm told how far I am behind an even pace, over the metres that I've really run.
+7. I make up less of my lost time on a climb, and more on a descent, as far as my cap allows.
 
 ## Other rules
 - A short kilometre's time at the cap is rounded up, so rounding never breaks the cap.

@@ -9,6 +9,7 @@ import error
 import grants
 import json { Json }
 import ./course { climbs_are_never_faster, distance_m, is_within_cap }
+import ./shares { is_shared_by_grade }
 import ./splits { furthest, is_furthest }
 import ./spread { Pacing }
 
@@ -83,6 +84,7 @@ pub fn rebalance(race: Race, recorded: [Split]) -> Plan fails SplitError | Finis
 
   claim if succeeds { result.follows_the_rules(race) }
   claim if succeeds { result.reports_lost_time(race) }
+  claim if succeeds { result.shares_time_by_grade(race) }
 
   last = furthest(recorded, race.course.size)
   remaining = race.course[last.km..]
@@ -142,4 +144,12 @@ pub spec fn Plan.reports_lost_time(self, race: Race) -> Bool {
   course_m = race.course.sum(km => km.length_m)
   due_ms = @elapsed_ms - @lost_ms
   due_ms * course_m <= race.target_ms * run_m < (due_ms + 1) * course_m
+}
+
+// Whether the difference from an even pace to the target is shared out by length and grade.
+pub spec fn Plan.shares_time_by_grade(self, race: Race) -> Bool {
+  if @km_done > race.course.size { return false }
+
+  even_ns = race.target_ms * 1_000_000_000 / race.course.sum(km => km.length_m)
+  is_shared_by_grade(race.course[@km_done..], @times_ms, even_ns, race.cap)
 }

@@ -8,6 +8,7 @@
 must not panic
 
 import ./course { Kilometre, Millis, Pace, climbs_are_never_faster, is_within_cap }
+import ./shares { fair_pace_ns, has_its_share, is_shared_by_grade }
 
 // The share of a flat kilometre. Each thousandth of grade adds or removes one.
 const flat_share = 100
@@ -30,7 +31,7 @@ type Level = i128 where -level_limit <= it <= level_limit
 // more than a millisecond.
 type FinePace = i128 where 0 <= it <= 1 << 93
 
-pub type Pacing { even: FinePace, pub readonly cap: Pace }
+pub type Pacing { pub readonly even: FinePace, pub readonly cap: Pace }
 
 pub fn Pacing.new(target_ms: Millis, distance_m: Int, cap: Pace) -> Pacing {
   require distance_m > 0
@@ -46,6 +47,7 @@ pub fn Pacing.spread(self, budget_ms: Millis, kilometres: [Kilometre]) -> List<M
   claim kilometres.is_empty() or result.sum() == budget_ms
   claim every i, km in kilometres { is_within_cap(km, result[i], @cap) }
   claim climbs_are_never_faster(kilometres, result)
+  claim is_shared_by_grade(kilometres, result, @even, @cap)
 
   if kilometres.is_empty() { return [] }
 
@@ -67,7 +69,14 @@ pub fn Pacing.spread(self, budget_ms: Millis, kilometres: [Kilometre]) -> List<M
     }
   }
 
-  top_up(least, most, budget_ms)
+  times = top_up(least, most, budget_ms)
+
+  // The level is the rate at which every kilometre has its share.
+  prove every i, km in kilometres { has_its_share(km, times[i], @even, level, @cap) } by {
+    is_near_its_share(self, level, km, times[i])
+  }
+
+  times
 }
 
 // Raises each time from its least toward its most, earliest first, until they add up to the budget.
@@ -165,4 +174,19 @@ proof fn is_no_faster(pacing: Pacing, level_a: Level, a: Kilometre, level_b: Lev
   // More steps slow a kilometre down, and so does a steeper grade.
   prove change_a <= pace_change(steps_b, grade_of(a)) <= change_b
   mul_monotonic(pacing.even + change_a, pacing.even + change_b, a.length_m)
+}
+
+// Any time from this level's to the next one's is the kilometre's share, with the level as the
+// rate.
+proof fn is_near_its_share(pacing: Pacing, level: Level, km: Kilometre, time_ms: Int) {
+  require level < level_limit
+  require pacing.time_at(level, km) <= time_ms <= pacing.time_at(level + 1, km)
+  claim has_its_share(km, time_ms, pacing.even, level, pacing.cap)
+
+  fair = fair_pace_ns(km, pacing.even, level)
+  low = pacing.even + pace_change(level + km.climb_m, grade_of(km))
+  high = pacing.even + pace_change(level + 1 + km.climb_m, grade_of(km))
+  prove fair - ns_per_ms <= low and high <= fair + ns_per_ms
+  mul_monotonic(fair - ns_per_ms, low, km.length_m)
+  mul_monotonic(high, fair + ns_per_ms, km.length_m)
 }

@@ -1,6 +1,9 @@
 // What must never happen to a runner, stated without the package's own rules and helpers.
 
-import ./rebalancer { Millis, Race, Split, rebalance }
+part proofs/climbs
+
+import ./rebalancer { Kilometre, Millis, Pace, Plan, Race, Split, rebalance }
+import ./shares { fair_pace_ns, has_its_share }
 
 // Nobody is told that time is lost for good if some other way of running the rest, within the cap,
 // would get any of it back.
@@ -28,6 +31,27 @@ pub proof fn never_misleads_about_being_behind(race: Race, recorded: [Split]) {
     course_m = race.course.sum(km => km.length_m)
     (plan.lost_ms > 0) == (race.target_ms * left_m > (race.target_ms - plan.elapsed_ms) * course_m)
   }
+}
+
+// Nobody who has real time to make up, a second for each kilometre that's left, has to run a climb
+// as fast as the flat, or the flat as fast as a descent, unless both are at the cap. A smaller loss
+// could be rounded away.
+pub proof fn never_ignores_a_hill(race: Race, recorded: [Split], harder: Size, easier: Size) {
+  claim if rebalance(race, recorded) returns plan
+      and plan.lost_ms >= 1000 * plan.times_ms.size
+      and harder < plan.times_ms.size
+      and easier < plan.times_ms.size
+      and is_harder(race.course[plan.km_done + harder], race.course[plan.km_done + easier]) {
+    plan.times_ms[harder] > plan.times_ms[easier]
+      or plan.times_ms[harder] == plan.times_ms[easier] == race.cap
+  }
+
+  if rebalance(race, recorded) returns plan { hills_count(race, plan, harder, easier) }
+}
+
+// Whether these are whole kilometres, and go uphill and flat, flat and downhill, or up and down.
+spec fn is_harder(km: Kilometre, other: Kilometre) -> Bool {
+  km.length_m == other.length_m == 1000 and km.climb_m.sign() > other.climb_m.sign()
 }
 
 spec fn is_legal(race: Race, km_done: Size, times_ms: [Millis]) -> Bool {

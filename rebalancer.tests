@@ -20,6 +20,10 @@ test "lost time is made up most on the descent" {
   }
 }
 
+test "a metre of climb shows in the plan when there's a second a kilometre to make up" {
+  expect plan_at(race_over([0, 1, 0, -1]), 1, 303_000).times_ms == [299_010, 299_000, 298_990]
+}
+
 test "before the first split, the plan is an even pace" {
   plan = rebalance(hilly_race(), [])
   expect plan.times_ms == [300_000, 300_000, 300_000, 300_000] and plan.lost_ms == 0

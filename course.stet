@@ -28,6 +28,16 @@ pub spec fn climbs_are_never_faster(kilometres: [Kilometre], times_ms: [Millis])
   }
 }
 
+// Whether, of any two kilometres of equal length and climb, the earlier has the same time as the
+// later, or a millisecond more.
+pub spec fn ties_go_to_the_earlier(kilometres: [Kilometre], times_ms: [Millis]) -> Bool {
+  times_ms.size == kilometres.size and every j in 0..kilometres.size {
+    every i in 0..j {
+      if kilometres[i] == kilometres[j] { 0 <= times_ms[i] - times_ms[j] <= 1 }
+    }
+  }
+}
+
 // The fewest whole milliseconds in which the cap allows this kilometre to be run.
 pub fn Kilometre.fastest_ms(self, cap: Pace) -> Millis {
   claim is_within_cap(self, result, cap) and not is_within_cap(self, result - 1, cap)

@@ -8,7 +8,7 @@ must only panic explicitly
 import error
 import grants
 import json { Json }
-import ./course { climbs_are_never_faster, distance_m, is_within_cap }
+import ./course { climbs_are_never_faster, distance_m, is_within_cap, ties_go_to_the_earlier }
 import ./shares { is_shared_by_grade }
 import ./splits { furthest, is_furthest }
 import ./spread { Pacing }
@@ -85,6 +85,9 @@ pub fn rebalance(race: Race, recorded: [Split]) -> Plan fails SplitError | Finis
   claim if succeeds { result.follows_the_rules(race) }
   claim if succeeds { result.reports_lost_time(race) }
   claim if succeeds { result.shares_time_by_grade(race) }
+  claim if succeeds {
+    ties_go_to_the_earlier(race.course[result.km_done..], result.times_ms)
+  }
 
   last = furthest(recorded, race.course.size)
   remaining = race.course[last.km..]

@@ -7,7 +7,9 @@
 
 must not panic
 
-import ./course { Kilometre, Millis, Pace, climbs_are_never_faster, is_within_cap }
+import ./course {
+  Kilometre, Millis, Pace, climbs_are_never_faster, is_within_cap, ties_go_to_the_earlier,
+}
 import ./shares { fair_pace_ns, has_its_share, is_shared_by_grade }
 
 // The share of a flat kilometre. Each thousandth of grade adds or removes one.
@@ -47,6 +49,7 @@ pub fn Pacing.spread(self, budget_ms: Millis, kilometres: [Kilometre]) -> List<M
   claim kilometres.is_empty() or result.sum() == budget_ms
   claim every i, km in kilometres { is_within_cap(km, result[i], @cap) }
   claim climbs_are_never_faster(kilometres, result)
+  claim ties_go_to_the_earlier(kilometres, result)
   claim is_shared_by_grade(kilometres, result, @even, @cap)
 
   if kilometres.is_empty() { return [] }
@@ -69,6 +72,10 @@ pub fn Pacing.spread(self, budget_ms: Millis, kilometres: [Kilometre]) -> List<M
     }
   }
 
+  prove every km in kilometres { @time_at(level + 1, km) <= @time_at(level, km) + 1 } by {
+    is_one_step(self, level, km)
+  }
+
   times = top_up(least, most, budget_ms)
 
   // The level is the rate at which every kilometre has its share.
@@ -85,12 +92,15 @@ fn top_up(least: [i128], most: [i128], budget_ms: Millis) -> List<Millis> {
   proved require least.sum() <= budget_ms <= most.sum()
   claim result.size == least.size and result.sum() == budget_ms
   claim every i in 0..least.size { least[i] <= result[i] <= most[i] }
+  claim is_earliest_first(result, least, most)
 
   var times = List<Millis>(), spare = budget_ms - least.sum()
   for at, time in least {
     invariant times.size == at and spare >= 0
     invariant times.sum() + spare + least[at..].sum() == budget_ms
     invariant spare == 0 or times.sum() == most[..at].sum()
+    invariant spare == 0 or every i in 0..at { times[i] == most[i] }
+    invariant is_earliest_first(times, least, most)
 
     extra = min(spare, most[at] - time)
     times.push(Int(time + extra))
@@ -98,6 +108,13 @@ fn top_up(least: [i128], most: [i128], budget_ms: Millis) -> List<Millis> {
   }
 
   times
+}
+
+// Whether a time is only raised once all those before it are at their most.
+spec fn is_earliest_first(times: [Millis], least: [i128], most: [i128]) -> Bool {
+  times.size <= least.size == most.size and every j in 0..times.size {
+    every i in 0..j { times[j] == least[j] or times[i] == most[i] }
+  }
 }
 
 // The highest level at which the kilometres fit the budget.
@@ -189,4 +206,14 @@ proof fn is_near_its_share(pacing: Pacing, level: Level, km: Kilometre, time_ms:
   prove fair - ns_per_ms <= low and high <= fair + ns_per_ms
   mul_monotonic(fair - ns_per_ms, low, km.length_m)
   mul_monotonic(high, fair + ns_per_ms, km.length_m)
+}
+
+// One level adds a millisecond at most.
+proof fn is_one_step(pacing: Pacing, level: Level, km: Kilometre) {
+  require level < level_limit
+  claim pacing.time_at(level + 1, km) <= pacing.time_at(level, km) + 1
+
+  low = pacing.even + pace_change(level + km.climb_m, grade_of(km))
+  high = pacing.even + pace_change(level + 1 + km.climb_m, grade_of(km))
+  mul_monotonic(high, low + ns_per_ms, km.length_m)
 }

@@ -29,4 +29,6 @@
   share may get up to a millisecond from each of the others.
 - Two kilometres with the same length and climb may differ by a millisecond, to make the total
   exact. The earlier one gets the extra millisecond.
+- A split for km 0 is taken as the time at which the runner crossed the start line, so it may be
+  more than 0.
 - There's no slowest pace. A runner who is far ahead is given all of the spare time.

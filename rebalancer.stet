@@ -78,6 +78,16 @@ pub fn rebalance(race: Race, recorded: [Split]) -> Plan fails SplitError | Finis
       and race.earliest_finish_ms(last.km, last.elapsed_ms) <= Int.max_value()
   }
 
+  claim if fails SplitError(problem) { problem.is_true_of(recorded, race.course.size) }
+  claim if fails FinishTooLate(_) {
+    any last in recorded + [Split { km: 0, elapsed_ms: 0 }] {
+      is_furthest(last, recorded) and last.km <= race.course.size
+    }
+  }
+
+  claim never panics
+  claim terminates
+
   claim if succeeds {
     is_furthest(Split { km: result.km_done, elapsed_ms: result.elapsed_ms }, recorded)
   }

@@ -79,4 +79,5 @@ test "a finish is planned up to the largest Int, and refused past it" {
   expect plan_at(hilly_race(), 3, most - 279_999) fails FinishTooLate {}
   expect rebalance(race_over([0, 0], cap: most), []) fails FinishTooLate {}
   expect rebalance(race_over([1000, -1000], target_ms: most), []).times_ms.sum() == most
+  expect "{FinishTooLate {}}" == "the finish time is too large to represent"
 }

@@ -31,6 +31,7 @@ pub fn furthest(splits: [Split], km_count: Size) -> Split fails SplitError {
   claim succeeds
     == any last in splits + [start] { is_furthest(last, splits) and last.km <= km_count }
   claim if succeeds { is_furthest(result, splits) and result.km <= km_count }
+  claim if fails problem { problem.is_true_of(splits, km_count) }
 
   last = splits.max_by(split => split.km) else start
   if last.km > km_count { fail :past_finish(last) }
@@ -52,4 +53,19 @@ pub spec fn is_furthest(last: Split, splits: [Split]) -> Bool {
   splits.has(last) and (last.km == 0 or last.elapsed_ms > 0) and every split in splits {
     split == last or (split.km < last.km and split.elapsed_ms < last.elapsed_ms)
   }
+}
+
+// Whether the error names splits that were recorded, and they have the fault that it says.
+pub spec fn SplitError.is_true_of(self, splits: [Split], km_count: Int) -> Bool {
+  match self {
+    :past_finish(last) => goes_furthest(last, splits) and last.km > km_count
+    :contradiction(other, last) => goes_furthest(last, splits)
+      and (splits.has(other) or other == start)
+      and other != last
+      and (other.km == last.km or other.elapsed_ms >= last.elapsed_ms)
+  }
+}
+
+spec fn goes_furthest(last: Split, splits: [Split]) -> Bool {
+  splits.has(last) and every split in splits { split.km <= last.km }
 }

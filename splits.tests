@@ -30,6 +30,12 @@ test "a zero that stands in for a kilometre not yet run is refused" {
   expect furthest([at(1, 0)], 5) fails :contradiction(Split { km: 0, .. }, Split { km: 1, .. })
 }
 
+test "a split for km 0 is the time at which the runner crossed the start line" {
+  expect furthest([at(0, 5000)], 5) == at(0, 5000)
+  expect furthest([at(0, 5000), at(1, 305_000)], 5) == at(1, 305_000)
+  expect furthest([at(0, 5000), at(0, 0)], 5) fails :contradiction(_, _)
+}
+
 test "an error names the splits at fault" {
   expect "{SplitError.past_finish(at(6, 1800))}"
     == "the split for km 6 is past the end of the course"

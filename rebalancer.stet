@@ -58,6 +58,14 @@ pub fn fetch_plan(
 ) -> Plan fails error.Error | SplitError | FinishTooLate uses grants.Site, Clock, tasks {
   claim if succeeds { result.follows_the_rules(race) }
 
+  // It fetches this run's splits once, and the outcome is what `rebalance` makes of them.
+  claim fetch_splits.calls.size == 1
+  claim before fetch_splits(id, through) { id == run_id and identical(through, client) }
+  claim succeeds == any fetch_splits(_, _) returned recorded { rebalance(race, recorded) succeeds }
+  claim if succeeds {
+    any fetch_splits(_, _) returned recorded { result == rebalance(race, recorded) }
+  }
+
   rebalance(race, fetch_splits(run_id, client))
 }
 
@@ -66,6 +74,10 @@ pub fn fetch_splits(
   run_id: Str,
   client: grants.SiteClient = grants.site(service_name),
 ) -> List<Split> fails error.Error uses grants.Site, Clock, tasks {
+  claim if succeeds {
+    any grants.SiteClient.get_json<SplitsReply>(_, _) returned reply { result == reply.splits }
+  }
+
   client.get_json<SplitsReply>("/runs/{run_id}/splits").splits
 }
 

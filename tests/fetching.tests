@@ -2,7 +2,7 @@
 
 import error
 import grants { FakeSite }
-import rebalancer { FinishTooLate, Kilometre, Race, fetch_plan }
+import rebalancer { FinishTooLate, Kilometre, Race, Split, fetch_plan, fetch_splits }
 import web
 
 with grants.Site = FakeSite {}
@@ -17,6 +17,15 @@ test "one GET fetches the splits, and fields that aren't needed are skipped" {
   [request] = grants.Site.sent else panic("one request was sent")
   expect request.service == "coaching" and request.method == "GET"
   expect request.path == "/runs/ann/splits"
+}
+
+test "splits are returned as they were sent, and a plan isn't made from ones that disagree" {
+  body = `{"splits":[{"km":2,"elapsed_ms":5},{"km":1,"elapsed_ms":9},{"km":1,"elapsed_ms":9}]}`
+  grants.Site.by_path["/runs/ann/splits"] = web.reply(200, body)
+  first = Split { km: 1, elapsed_ms: 9 }
+  second = Split { km: 2, elapsed_ms: 5 }
+  expect fetch_splits("ann") == [second, first, first]
+  expect fetch_plan(race, "ann") fails rebalancer.SplitError.contradiction(_, _)
 }
 
 test "a run's id can't reach another path" {
@@ -41,6 +50,13 @@ test "a caller's client can retry" {
   grants.Site.replies = [web.reply(503), web.reply(200, one_split)]
   client = grants.SiteClient { service: rebalancer.service_name, retry: web.Retry {} }
   expect fetch_plan(race, "ann", client).times_ms == [290_000]
+}
+
+test "a caller's client sets the timeout" {
+  grants.Site.replies = [web.reply(200, one_split)]
+  client = grants.SiteClient { service: rebalancer.service_name, timeout: 2s }
+  expect fetch_plan(race, "ann", client) succeeds
+  expect grants.Site.sent.map(request => request.timeout) == [2s]
 }
 
 test "a reply that isn't a list of whole, unsigned splits is refused" {

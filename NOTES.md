@@ -32,3 +32,5 @@
 - A split for km 0 is taken as the time at which the runner crossed the start line, so it may be
   more than 0.
 - There's no slowest pace. A runner who is far ahead is given all of the spare time.
+- The fake service grants only a GET to `coaching`, and responds to any path but a run's splits with
+  404. Starting a run that it already has keeps that run's splits.

@@ -1,3 +1,5 @@
+import server/scenarios { FakeResponse, PeerRequest, Peers, peer_address, run_command, set_peer }
+
 with rebalancer
 
 test "the report has a row for each kilometre that's left" {
@@ -16,4 +18,63 @@ test "the report says what can't be recovered" {
   grants.Site.record("ann", km: 42, elapsed_ms: 12_610_000)
   text = report(marathon, rebalancer.fetch_plan(marathon, "ann"))
   expect text.ends_with("Finish in 3:31:06.160: 1:06.160 can't be recovered")
+}
+
+test "the report says when the runner is ahead" {
+  grants.Site.record("ann", km: 40, elapsed_ms: 11_900_000)
+  text = report(marathon, rebalancer.fetch_plan(marathon, "ann"))
+  expect text.starts_with("After km 40: 0:44.543 ahead\n")
+}
+
+const sample_splits: [u8] = embed "service/runs/ann/splits"
+
+// Serves demo/service, as README.md's file server does.
+shared type SampleService {}
+
+SampleService is Peers {
+  fn respond(edit self, request: PeerRequest) -> FakeResponse {
+    if request.route is not ["GET", "runs", "ann", "splits"] { return FakeResponse { status: 404 } }
+    FakeResponse { body: sample_splits.utf8_lossy() }
+  }
+}
+
+with Peers = SampleService {}
+
+fn with_sample_service(story: fn()) {
+  settings: [Str] = ["COACH_URL={peer_address("coach")}"]
+  scenarios.run(main, autostart: false, settings: settings, story)
+}
+
+test "the demo replans the sample run over HTTP" with scenarios {
+  with_sample_service(() => {
+    ran = run_command("ann")
+    lines = ran.stdout.lines()
+    expect ran.exit_code == 0 and lines.size == 25
+    expect lines[0] == "After km 21: 2:36.025 behind"
+    expect lines[24] == "Finish in 3:30:00.000: on target"
+  })
+}
+
+test "the demo prints no plan for an unknown run" with scenarios {
+  with_sample_service(() => {
+    ran = run_command("bo")
+    expect ran.exit_code == 1 and ran.stdout == "" and ran.stderr.contains("404")
+  })
+}
+
+test "the demo gives up on a service that hangs" with scenarios {
+  with_sample_service(() => {
+    set_peer("coach", :stall)
+    started = Clock.monotonic()
+    ran = run_command("ann")
+    expect ran.exit_code == 1 and ran.stdout == ""
+    expect 10s <= Clock.monotonic() - started < 11s
+  })
+}
+
+test "the demo asks for the service's address" with scenarios {
+  scenarios.run(main, autostart: false, () => {
+    ran = run_command("ann")
+    expect ran.exit_code == 2 and ran.stderr.contains("set COACH_URL")
+  })
 }

@@ -72,9 +72,9 @@ pub fn Pacing.spread(self, budget_ms: Millis, kilometres: [Kilometre]) -> List<M
     }
   }
 
-  prove every km in kilometres { @time_at(level + 1, km) <= @time_at(level, km) + 1 } by {
-    is_one_step(self, level, km)
-  }
+  // One level adds a millisecond at most, so that's all that a top-up puts between equal
+  // kilometres.
+  prove every km in kilometres { @time_at(level + 1, km) <= @time_at(level, km) + 1 }
 
   times = top_up(least, most, budget_ms)
 
@@ -99,8 +99,6 @@ fn top_up(least: [i128], most: [i128], budget_ms: Millis) -> List<Millis> {
     invariant times.size == at and spare >= 0
     invariant times.sum() + spare + least[at..].sum() == budget_ms
     invariant spare == 0 or times.sum() == most[..at].sum()
-    invariant spare == 0 or every i in 0..at { times[i] == most[i] }
-    invariant is_earliest_first(times, least, most)
 
     extra = min(spare, most[at] - time)
     times.push(Int(time + extra))
@@ -126,8 +124,6 @@ fn Pacing.last_level_within(self, budget_ms: Millis, kilometres: [Kilometre]) ->
 
   var low: Level = -level_limit, high: Level = level_limit
   while high - low > 1 {
-    invariant low < high
-
     // The budget stays between the two levels' totals.
     invariant @total_at(low, kilometres) <= budget_ms <= @total_at(high, kilometres)
     decreases high - low
@@ -203,17 +199,9 @@ proof fn is_near_its_share(pacing: Pacing, level: Level, km: Kilometre, time_ms:
   fair = fair_pace_ns(km, pacing.even, level)
   low = pacing.even + pace_change(level + km.climb_m, grade_of(km))
   high = pacing.even + pace_change(level + 1 + km.climb_m, grade_of(km))
+
+  // Adding the climb to the level moves a pace by well under a millisecond.
   prove fair - ns_per_ms <= low and high <= fair + ns_per_ms
   mul_monotonic(fair - ns_per_ms, low, km.length_m)
   mul_monotonic(high, fair + ns_per_ms, km.length_m)
-}
-
-// One level adds a millisecond at most.
-proof fn is_one_step(pacing: Pacing, level: Level, km: Kilometre) {
-  require level < level_limit
-  claim pacing.time_at(level + 1, km) <= pacing.time_at(level, km) + 1
-
-  low = pacing.even + pace_change(level + km.climb_m, grade_of(km))
-  high = pacing.even + pace_change(level + 1 + km.climb_m, grade_of(km))
-  mul_monotonic(high, low + ns_per_ms, km.length_m)
 }

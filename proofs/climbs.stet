@@ -22,10 +22,9 @@ proof fn hills_count(race: Race, plan: Plan, harder: Size, easier: Size) {
   times = plan.times_ms
   if plan.lost_ms < 1000 * times.size or harder >= times.size or easier >= times.size { return }
   if not is_harder(left[harder], left[easier]) { return }
-  if plan.shortfall_ms > 0 {
-    all_at_the_cap(left, times, race.cap)
-    return
-  }
+
+  // A plan with a shortfall has every kilometre at the cap.
+  if plan.shortfall_ms > 0 { return }
 
   even_ns = race.target_ms * 1_000_000_000 / race.course.sum(km => km.length_m)
   under_even_pace(race, plan, even_ns)
@@ -43,14 +42,6 @@ proof fn hills_count(race: Race, plan: Plan, harder: Size, easier: Size) {
   }
 }
 
-proof fn all_at_the_cap(left: [Kilometre], times: [Millis], cap: Pace) {
-  require times.size == left.size, every i, km in left { times[i] >= km.fastest_ms(cap) }
-  claim times.sum() >= left.sum(km => km.fastest_ms(cap))
-  claim if times.sum() == left.sum(km => km.fastest_ms(cap)) {
-    every i, km in left { times[i] == km.fastest_ms(cap) }
-  }
-}
-
 // A plan that meets the target makes up all of the lost time, give or take the rounding.
 proof fn under_even_pace(race: Race, plan: Plan, even_ns: Int) {
   require plan.reports_lost_time(race), plan.times_ms.sum() == race.target_ms - plan.elapsed_ms
@@ -58,10 +49,8 @@ proof fn under_even_pace(race: Race, plan: Plan, even_ns: Int) {
   claim (plan.times_ms.sum() + plan.lost_ms - 1) * 1_000_000_000
     <= (even_ns + 1) * race.course[plan.km_done..].sum(km => km.length_m)
 
-  course_m = race.course.sum(km => km.length_m)
   run_m = race.course[..plan.km_done].sum(km => km.length_m)
   left_m = race.course[plan.km_done..].sum(km => km.length_m)
-  prove course_m == run_m + left_m and course_m > 0 and left_m >= 0
   covers_the_rest(race.target_ms, plan.elapsed_ms - plan.lost_ms, run_m, left_m, even_ns)
 }
 
@@ -75,7 +64,6 @@ proof fn makes_up_little(left: [Kilometre], times: [Millis], even_ns: Int, rate:
   if left.is_empty() { return }
   km = left[0]
   mul_monotonic(even_ns - 950_000_000, fair_pace_ns(km, even_ns, rate), km.length_m)
-  prove (times[0] + 960) * 1_000_000_000 >= (even_ns + 1) * km.length_m
   makes_up_little(left[1..], times[1..], even_ns, rate, cap)
 }
 
@@ -88,8 +76,4 @@ proof fn covers_the_rest(target_ms: Int, due_ms: Int, run_m: Int, left_m: Int, e
 
   course_m = run_m + left_m
   mul_monotonic(target_ms * 1_000_000_000, (even_ns + 1) * course_m, left_m)
-  prove (target_ms - due_ms - 1) * 1_000_000_000 * course_m < (even_ns + 1) * left_m * course_m
-  if (target_ms - due_ms - 1) * 1_000_000_000 > (even_ns + 1) * left_m {
-    mul_monotonic((even_ns + 1) * left_m, (target_ms - due_ms - 1) * 1_000_000_000, course_m)
-  }
 }

@@ -98,9 +98,30 @@ For every plan that `rebalance` or `fetch_plan` returns:
   fastest total that the cap allows if that's longer.
 - The shortfall is exact, and no other plan within the cap would recover any of it.
 - No kilometre is faster than the cap.
-- Of two kilometres of equal length, the one with more climb is never the faster.
+- Of two kilometres of equal length, the one with more climb is never the faster. If their climbs
+  are equal too, the earlier has the same time or a millisecond more.
+- Time is shared as "How time is shared" says. One rate of making up time, or of giving it back,
+  fits every kilometre: each is within a millisecond of what its share comes to at that rate,
+  rounded down, or is at the cap if that would be too fast.
+- Hills are never ignored. If the runner has lost at least a second for each kilometre that's left,
+  then among those of 1,000 m a climb is slower than the flat, and both are slower than a descent,
+  unless the two that are compared are both at the cap.
+- `lost_ms` is the time behind an even pace over the metres that were run, rounded up. It's positive
+  exactly when an even pace from here would miss the target.
 
-`rebalance` starts from the furthest split that it's given, and fails only for the reasons above.
+`rebalance` starts from the furthest split that it's given. It always ends, and doesn't panic unless
+memory runs out. It fails only for the reasons above, and a `SplitError` names splits that really
+have that fault.
 
-These are only tested: the size of each share (against a plain model), `lost_ms`, fetching and
-reading the splits, the fake and the demo.
+`fetch_plan` calls `fetch_splits` once, for the run that it was asked about, and returns what
+`rebalance` makes of all the splits in the reply. It fails exactly when one of those two does. This
+assumes that your `grants.Site` doesn't itself call back into the package.
+
+The proofs start from the decoded reply. These are only tested:
+- the request's path and method, its retries and timeout, and reading the reply's JSON
+- that shares are close to those of a plain model with no rounding, and that a runner who follows a
+  marathon's plan isn't given a different one
+- the wording of errors, the fake and the demo
+
+The ranges of `Course`, `Length`, `Climb`, `Millis` and `Pace` are checked at run time, where your
+code makes such a value.

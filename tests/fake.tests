@@ -108,6 +108,16 @@ test "a run's id may need escaping" {
   expect fetch_plan(race, run_id).lost_ms == 20_000
 }
 
+test "a run whose id can't be sent isn't served" {
+  run_id = each("%2e%2e", "..;a", "..\\x")
+  grants.Site.record(run_id, km: 1, elapsed_ms: 320_000)
+  expect fetch_plan(race, run_id) fails error.Error { .. }
+}
+
+test "an id that can't be sent is refused as a bad request, and not as an unknown run" {
+  expect fetch_plan(race, each("", ".", "..")) fails error.Error { status: 400, .. }
+}
+
 test "whatever fails, runners who are followed at once each get their own plan or a failure" {
   for i in 0..3 {
     grants.Site.record("bib{i}", km: 1, elapsed_ms: 300_000 + i * 2000)

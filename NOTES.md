@@ -34,3 +34,5 @@
 - There's no slowest pace. A runner who is far ahead is given all of the spare time.
 - The fake service grants only a GET to `coaching`, and responds to any path but a run's splits with
   404. Starting a run that it already has keeps that run's splits.
+- The fake refuses the ids and the credential headers that no real grant would send. It doesn't know
+  an importer's own rules, so it doesn't limit the number of calls, or check other headers.

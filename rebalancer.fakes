@@ -23,8 +23,22 @@ pub fn FakeCoaching.record(edit self, run_id: Str, km: Size, elapsed_ms: Millis)
 pub FakeCoaching is grants.Site {
   fn send(self, service: Str, path: Str, request: web.Request) -> grants.Site.send {
     if service != service_name or request.method != "GET" { return :ok(:not_sent(:not_granted)) }
+    if not path.starts_with("/") { return :ok(:invalid("its path has to start with a slash")) }
+    if not can_be_granted(path, request) { return :ok(:not_sent(:not_granted)) }
     :ok(@reply_to(path))
   }
+}
+
+const credential_headers: List<Text> = ["authorization", "cookie", "proxy-authorization"]
+
+// Whatever its rules, a real grant refuses a package's own credential, and a path that a server
+// could take for another, such as one with `%2e%2e` in it. `web.Request.check` and
+// `web.object_path` aren't used, since importers would have to grant more for them.
+fn can_be_granted(path: Str, request: web.Request) -> Bool {
+  // `path_safe` would also change a name that starts with `~~`, which a grant does send.
+  escaped = path.replace("~", "%7E")
+  escaped.split('/').all(name => name.is_empty() or web.path_safe(name) == name)
+    and not credential_headers.any(name => request.has_header(name))
 }
 
 fn FakeCoaching.reply_to(self, path: Str) -> web.SendResult {

@@ -21,17 +21,19 @@ table Piece | text: Str {
   query     | "?"
   fragment  | "#"
   space     | " "
+  tilde     | "~"
+  tab       | "\t"
   nul       | "\u{0}"
 }
 
 // Nearly every longer id would have some piece that can't be sent, which would hide the others.
 type Pieces = List<Piece> where it.size <= 5
 
-type Outcome = fetched | missing | failed
+type Outcome = fetched | missing | failed(Int)
 
 fn outcome_of(run_id: Str, client: grants.SiteClient) -> Outcome {
   _ = fetch_splits(run_id, client) catch e {
-    return if e.cause is :missing { :missing } else { :failed }
+    return if e.cause is :missing { :missing } else { :failed(e.status) }
   }
 
   :fetched
@@ -56,6 +58,7 @@ test "the fake treats any run's id as a real grant does" (pieces: Pieces, has_ru
 }
 
 test "the fake refuses a credential from the caller's client, as a real grant does" {
-  client = grants.SiteClient { service: service_name, headers: [("authorization", "Bearer x")] }
+  name = each("authorization", "Authorization", "cookie", "proxy-authorization")
+  client = grants.SiteClient { service: service_name, headers: [(name, "secret")] }
   expect_like_a_grant("ann", has_run: true, client)
 }

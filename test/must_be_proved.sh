@@ -1,5 +1,6 @@
 #!/bin/sh
 # SPEC.md requires every claim to be proved, so `stet prove` has to refuse one that's left to tests.
+# `must be proved` only covers what its file imports, so this tries each file that has a claim.
 set -eu
 
 copy=$(mktemp -d)
@@ -20,4 +21,7 @@ expect_refusal() {
   mv original "$1"
 }
 
-expect_refusal proved.stet
+files=$(grep -l '^  claim ' ./*.stet proofs/*.stet)
+for file in $files; do
+  expect_refusal "${file#./}"
+done

@@ -2,6 +2,9 @@
 
 part proofs/climbs
 
+// rebalancer.stet doesn't import this file, so its own line doesn't cover these claims.
+must be proved
+
 import ./rebalancer { Kilometre, Millis, Pace, Plan, Race, Split, rebalance }
 import ./shares { fair_pace_ns, has_its_share }
 

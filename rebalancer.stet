@@ -74,6 +74,10 @@ pub fn fetch_splits(
   run_id: Str,
   client: grants.SiteClient = grants.site(service_name),
 ) -> List<Split> fails error.Error uses grants.Site, Clock, tasks {
+  // It asks the caller's client once, and never refuses or changes a reply that was decoded.
+  claim grants.SiteClient.get_json<SplitsReply>.calls.size == 1
+  claim before grants.SiteClient.get_json<SplitsReply>(through, _) { identical(through, client) }
+  claim succeeds == grants.SiteClient.get_json<SplitsReply> returned _
   claim if succeeds {
     any grants.SiteClient.get_json<SplitsReply>(_, _) returned reply { result == reply.splits }
   }

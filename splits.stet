@@ -55,12 +55,13 @@ pub spec fn is_furthest(last: Split, splits: [Split]) -> Bool {
   }
 }
 
-// Whether the error names splits that were recorded, and they have the fault that it says.
+// Whether the error names splits that were recorded, and they have the fault that it says. The
+// start needn't be recorded, but it can only contradict a kilometre that's said to take no time.
 pub spec fn SplitError.is_true_of(self, splits: [Split], km_count: Int) -> Bool {
   match self {
     :past_finish(last) => goes_furthest(last, splits) and last.km > km_count
     :contradiction(other, last) => goes_furthest(last, splits)
-      and (splits.has(other) or other == start)
+      and (splits.has(other) or (other == start and last.km > 0))
       and other != last
       and (other.km == last.km or other.elapsed_ms >= last.elapsed_ms)
   }

@@ -41,7 +41,8 @@ If your program has limits, they need `may connect to $COACH_URL with COACH_TOKE
 | `rebalance(race, splits)` | Plans from splits that you already have, with no network. |
 
 A fetch makes one try. For retries or another timeout, pass a `grants.SiteClient` as the last
-argument, and allow the extra calls with the rule's `max_calls`.
+argument, and allow the extra calls with the rule's `max_calls`. The grant above is used up by one
+fetch, so to follow a race, put the `with` inside your loop, or raise `max_calls`.
 
 A course has at least one `Kilometre`. Each is 1 to 1,000 m long, so a marathon ends with one of
 195 m, and `climb_m` is its net gain in height, from -1,000 to 1,000. A value that's out of range

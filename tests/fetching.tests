@@ -84,6 +84,16 @@ test "splits that can't be planned from are refused" {
   expect fetch_plan(race, "ann") fails FinishTooLate {}
 }
 
+test "each fetch uses up one of a grant's calls" {
+  service = web.Client { site: web.site("https://coach.example") }
+  with Http = web.FakeHttp { replies: List.filled(3, web.reply(200, one_split)) } {
+    with grants.Site = grants.allow(service, [grants.get("/runs/ann/splits").max_calls(2)]) {
+      for _ in 0..2 { expect fetch_plan(race, "ann").times_ms == [290_000] }
+      expect fetch_plan(race, "ann") fails error.Error { cause: :setting, .. }
+    }
+  }
+}
+
 test "a grant for one run doesn't reach another" {
   var http = web.FakeHttp { replies: [web.reply(200, one_split)] }
   service = web.Client { site: web.site("https://coach.example") }

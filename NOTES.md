@@ -11,6 +11,18 @@
 - **What does the coaching service look like?** The spec names no API, so README.md defines one.
 - **How much smaller is a climb's share?** The spec gives no figure. The one in README.md is a guess
   that a coach should look at.
+- **Is the target by the gun or by the chip?** A split for km 0 is taken as the time at which the
+  runner crossed the start line, so it may be more than 0, and counts as lost: crossing at 1:30
+  means making up 1:30. For a chip-time target, it would be taken off every split instead.
+- **Can the service correct a split?** Two times for the furthest kilometre are a contradiction, so
+  there's no plan until the next kilometre is recorded, and none at all if it was the finish. If the
+  service appends its corrections, the later one should win instead.
+- **Should an impossible split be refused?** It's believed, however fast it is. Km 1 at 5:00 and
+  km 40 a millisecond later give a marathon plan that's over three hours ahead. The cap can't be the
+  test, since a runner can beat it, so refusing one needs a limit that the spec doesn't give.
+- **May a run's id have a slash?** It may, as in `berlin/2027`, and it's sent as `%2F`. But a service
+  that decodes the path first, as the demo's file server does, gives Ann's splits for `ann/` or
+  `/ann`. Refusing slashes would stop that, and would lock out any real id that has one.
 
 ## Rules that must always hold
 1. If I can still make my target, the kilometres that I have left add up to it, to the millisecond.
@@ -29,8 +41,6 @@
   share may get up to a millisecond from each of the others.
 - Two kilometres with the same length and climb may differ by a millisecond, to make the total
   exact. The earlier one gets the extra millisecond.
-- A split for km 0 is taken as the time at which the runner crossed the start line, so it may be
-  more than 0.
 - There's no slowest pace. A runner who is far ahead is given all of the spare time.
 - The fake service grants only a GET to `coaching`, and responds to any path but a run's splits with
   404. Starting a run that it already has keeps that run's splits.

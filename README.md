@@ -59,7 +59,7 @@ panics, so check outside data with `Course.of`, `Length.of`, `Climb.of`, `Millis
 | Failure | When |
 |-|-|
 | `error.Error` | The call failed, or its reply was malformed. An unknown run's `cause` is `:missing`. |
-| `SplitError` | The furthest split is past the course's end, or another split contradicts it. |
+| `SplitError` | The furthest split is past the course's end, another split contradicts it, or it says that a kilometre ended at 0 ms. |
 | `FinishTooLate` | The finish doesn't fit in an Int. |
 
 ## The coaching service
@@ -69,6 +69,10 @@ The package calls the service named `coaching` with `GET /runs/{run_id}/splits`,
 
 `elapsed_ms` is the runner's time from the start to the end of that kilometre. Splits may be missing,
 repeated or out of order, and other fields are skipped.
+
+`run_id` is percent-encoded, and one that could be read as `.` or `..`, or is empty, fails without
+being sent. A service that decodes the path before it routes it, as a static file server may, takes
+`ann/` for `ann`. With such a service, refuse an id from outside that has a slash in it.
 
 To test without a network, write `with rebalancer` in a .tests file, and `grants.Site` becomes the
 fake service in rebalancer.fakes. It has `start(run_id)`, `record(…)` and `is_down`.
@@ -115,13 +119,15 @@ memory runs out. It fails only for the reasons above, and a `SplitError` names s
 have that fault.
 
 `fetch_plan` calls `fetch_splits` once, for the run that it was asked about, and returns what
-`rebalance` makes of all the splits in the reply. It fails exactly when one of those two does. This
+`rebalance` makes of all the splits in the reply. It fails exactly when one of those two does.
+`fetch_splits` asks your client once, and returns all the splits of any reply that was decoded. This
 assumes that your `grants.Site` doesn't itself call back into the package.
 
 The proofs start from the decoded reply. These are only tested:
 - the request's path and method, its retries and timeout, and reading the reply's JSON
 - that shares are close to those of a plain model with no rounding, and that a runner who follows a
   marathon's plan isn't given a different one
+- that a failure reaches you unchanged from `fetch_splits` or `fetch_plan`
 - the wording of errors, the fake and the demo
 
 The ranges of `Course`, `Length`, `Climb`, `Millis` and `Pace` are checked at run time, where your

@@ -1,0 +1,138 @@
+// Fits the times of some kilometres to a budget of milliseconds.
+//
+// One number, the level, moves all of the times at once: down to make up time, or up to use spare
+// time. Each kilometre's leg says where its time starts, how far a level moves it, and where it
+// stops. A search finds the last level that fits the budget, and the few milliseconds that remain
+// go to the kilometres that the next level would slow down.
+
+must not panic
+
+import ./course { Millis }
+
+// A tick is so short that thousands of levels change no kilometre's time by a millisecond.
+pub const ticks_per_ms = 100_000_000_000
+
+pub type Ticks = i128 where 0 <= it <= 1 << 110
+
+// How many ticks one level is worth.
+pub type Step = Int where 1000 <= it <= 40_000_000
+
+// Even at the smallest step, this many levels outweigh any start, so they reach every plan.
+pub const level_limit: i128 = 1 << 101
+
+pub type Level = i128 where -level_limit <= it <= level_limit
+
+pub type Lead = Int where -2001 <= it <= 2001
+
+pub data Leg {
+  start: Ticks,
+  step_down: Step,
+  step_up: Step,
+  lead: Lead,  // It's added to the level, and only decides who gets an odd millisecond.
+  limit_ms: i128,
+} where limit_ms >= 1
+
+pub fn Leg.time_at(self, level: Level) -> i128 {
+  claim result >= @limit_ms
+
+  max(@ticks_at(level) / ticks_per_ms, @limit_ms)
+}
+
+pub fn Leg.ticks_at(self, level: Level) -> i128 {
+  steps = level + @lead
+  @start + steps * if steps < 0 { @step_down } else { @step_up }
+}
+
+pub data Fit { level: Level, times_ms: List<Millis> } where level < level_limit
+
+// Finds a time for each leg. The budget has to be enough to run them all at their limits.
+pub fn fit(budget_ms: Millis, legs: [Leg]) -> Fit {
+  proved require budget_ms >= legs.sum(leg => leg.limit_ms)
+  claim result.times_ms.size == legs.size
+  claim legs.is_empty() or result.times_ms.sum() == budget_ms
+  claim every i, leg in legs {
+    leg.time_at(result.level) <= result.times_ms[i] <= leg.time_at(result.level + 1)
+  }
+
+  claim every j in 0..legs.size {
+    every i in 0..j {
+      if legs[i] == legs[j] { 0 <= result.times_ms[i] - result.times_ms[j] <= 1 }
+    }
+  }
+
+  if legs.is_empty() { return Fit { level: 0, times_ms: [] } }
+
+  level = last_level_within(budget_ms, legs)
+  least = legs.map(leg => leg.time_at(level))
+  most = legs.map(leg => leg.time_at(level + 1))
+
+  // One level adds a millisecond at most, so that's all that a top-up puts between equal legs.
+  prove every leg in legs { leg.time_at(level + 1) <= leg.time_at(level) + 1 }
+
+  Fit { level, times_ms: top_up(least, most, budget_ms) }
+}
+
+// Raises each time from its least toward its most, earliest first, until they add up to the budget.
+fn top_up(least: [i128], most: [i128], budget_ms: Millis) -> List<Millis> {
+  proved require least.size == most.size and every i in 0..least.size { 0 <= least[i] <= most[i] }
+  proved require least.sum() <= budget_ms <= most.sum()
+  claim result.size == least.size and result.sum() == budget_ms
+  claim every i in 0..least.size { least[i] <= result[i] <= most[i] }
+  claim is_earliest_first(result, least, most)
+
+  var times = List<Millis>(), spare = budget_ms - least.sum()
+  for at, time in least {
+    invariant times.size == at and spare >= 0
+    invariant times.sum() + spare + least[at..].sum() == budget_ms
+    invariant spare == 0 or times.sum() == most[..at].sum()
+
+    extra = min(spare, most[at] - time)
+    times.push(Int(time + extra))
+    spare -= extra
+  }
+
+  times
+}
+
+// Whether a time is only raised once all those before it are at their most.
+spec fn is_earliest_first(times: [Millis], least: [i128], most: [i128]) -> Bool {
+  times.size <= least.size == most.size and every j in 0..times.size {
+    every i in 0..j { times[j] == least[j] or times[i] == most[i] }
+  }
+}
+
+// The highest level at which the legs fit the budget.
+fn last_level_within(budget_ms: Millis, legs: [Leg]) -> Level {
+  proved require not legs.is_empty()
+  proved require budget_ms >= legs.sum(leg => leg.limit_ms)
+  claim result < level_limit
+  claim total_at(result, legs) <= budget_ms <= total_at(result + 1, legs)
+
+  var low: Level = -level_limit, high: Level = level_limit
+  while high - low > 1 {
+    // The budget stays between the two levels' totals.
+    invariant total_at(low, legs) <= budget_ms <= total_at(high, legs)
+    decreases high - low
+
+    middle = low + (high - low) / 2
+    if fits(middle, budget_ms, legs) { low = middle } else { high = middle }
+  }
+
+  low
+}
+
+// This counts down, since the total at a high level could overflow.
+fn fits(level: Level, budget_ms: Millis, legs: [Leg]) -> Bool {
+  claim result == (total_at(level, legs) <= budget_ms)
+
+  var spare = budget_ms
+  for leg in legs {
+    time = leg.time_at(level)
+    if time > spare { return false }
+    spare -= Int(time)
+  }
+
+  true
+}
+
+spec fn total_at(level: Level, legs: [Leg]) -> Int { legs.sum(leg => leg.time_at(level)) }

@@ -18,6 +18,8 @@ pub type Pace = course.Pace
 pub type Length = course.Length
 pub type Climb = course.Climb
 pub type Kilometre = course.Kilometre
+pub type HillFigure = course.HillFigure
+pub type HillFigures = course.HillFigures
 pub type Split = splits.Split
 pub type SplitError = splits.SplitError
 

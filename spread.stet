@@ -69,6 +69,4 @@ pub fn graded_leg(km: Kilometre, start: Ticks, lead: Lead, limit_ms: i128) -> Le
   }
 }
 
-fn grade_of(km: Kilometre) -> Grade {
-  (km.climb_m * 1000 / km.length_m).clamp(-steepest_grade, steepest_grade)
-}
+fn grade_of(km: Kilometre) -> Grade { km.grade().clamp(-steepest_grade, steepest_grade) }

@@ -8,8 +8,8 @@ must be proved
 import ./rebalancer { Kilometre, Millis, Pace, Plan, Race, Split, rebalance }
 import ./shares { fair_pace_ns, has_its_share }
 
-// Nobody is told that time is lost for good if some other way of running the rest, within the cap,
-// would get any of it back.
+// Nobody is told that time is lost for good if some other way of running the rest, within their
+// limits, would get any of it back.
 pub proof fn never_gives_up_too_soon(race: Race, recorded: [Split], other_ms: [Millis]) {
   claim if rebalance(race, recorded) returns plan
       and plan.shortfall_ms > 0
@@ -26,10 +26,10 @@ pub proof fn never_asks_too_much(race: Race, recorded: [Split]) {
   }
 }
 
-// Nobody is told that they're behind if an even pace from here would meet their target, or that
-// they aren't if it would miss it.
+// Nobody without hill figures is told that they're behind if an even pace from here would meet
+// their target, or that they aren't if it would miss it.
 pub proof fn never_misleads_about_being_behind(race: Race, recorded: [Split]) {
-  claim if rebalance(race, recorded) returns plan {
+  claim if rebalance(race, recorded) returns plan and race.hills is none {
     left_m = race.course[plan.km_done..].sum(km => km.length_m)
     course_m = race.course.sum(km => km.length_m)
     (plan.lost_ms > 0) == (race.target_ms * left_m > (race.target_ms - plan.elapsed_ms) * course_m)
@@ -59,5 +59,12 @@ spec fn is_harder(km: Kilometre, other: Kilometre) -> Bool {
 
 spec fn is_legal(race: Race, km_done: Size, times_ms: [Millis]) -> Bool {
   km_done + times_ms.size == race.course.size
-    and every i, time in times_ms { time * 1000 >= race.cap * race.course[km_done + i].length_m }
+    and every i, time in times_ms { is_sustainable(race, race.course[km_done + i], time) }
+}
+
+// Whether this is no faster than the cap, once any climb is allowed for.
+spec fn is_sustainable(race: Race, km: Kilometre, time_ms: Int) -> Bool {
+  up = if race.hills is some(hills) and km.climb_m > 0 { hills.up } else { 0 }
+  tenths_of_a_percent = min(km.climb_m * 1000 / km.length_m, 300)
+  time_ms * 1000 * 10_000 >= race.cap * km.length_m * (10_000 + up * tenths_of_a_percent)
 }

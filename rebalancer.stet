@@ -8,7 +8,10 @@ must only panic explicitly
 import error
 import grants
 import json { Json }
-import ./course { climbs_are_never_faster, distance_m, is_within_cap, ties_go_to_the_earlier }
+import ./course {
+  climbs_are_never_faster, distance_m, is_within_cap, is_within_limit, ties_go_to_the_earlier,
+}
+import ./effort { FirstPlan }
 import ./shares { is_shared_by_grade }
 import ./splits { furthest, is_furthest }
 import ./spread { Pacing }
@@ -26,19 +29,22 @@ pub type SplitError = splits.SplitError
 // The kilometres in the order that they're run.
 pub type Course = List<Kilometre> where it.size > 0
 
-// `cap` is the runner's fastest sustainable pace, in milliseconds for each kilometre.
-pub data Race { course: Course, target_ms: Millis, cap: Pace }
+// `cap` is the runner's fastest sustainable pace, in milliseconds for each kilometre. With `hills`,
+// the race is planned at an even effort, and not at an even pace.
+pub data Race { course: Course, target_ms: Millis, cap: Pace, hills: HillFigures? = none }
 
 pub data Plan {
   km_done: Size,
   elapsed_ms: Millis,
-  lost_ms: Int,  // How far the runner is behind an even pace. It's negative if they're ahead.
+  // Time behind an even pace, or with `hills` the first plan. It's negative if ahead.
+  lost_ms: Int,
   times_ms: List<Millis>,  // `times_ms[i]` is for `course[km_done + i]`.
   finish_ms: Millis,
   shortfall_ms: Millis,  // The time that can't be recovered.
 }
 
-// Even the earliest finish is more milliseconds than an Int holds.
+// Even the earliest finish, or with hill figures the first plan's, is more milliseconds than an Int
+// holds.
 pub data FinishTooLate {}
 
 FinishTooLate is Shown {
@@ -94,6 +100,7 @@ pub fn rebalance(race: Race, recorded: [Split]) -> Plan fails SplitError | Finis
     is_furthest(last, recorded)
       and last.km <= race.course.size
       and race.earliest_finish_ms(last.km, last.elapsed_ms) <= Int.max_value()
+      and (race.hills is none or race.earliest_finish_ms(0, 0) <= Int.max_value())
   }
 
   claim if fails SplitError(problem) { problem.is_true_of(recorded, race.course.size) }
@@ -111,15 +118,15 @@ pub fn rebalance(race: Race, recorded: [Split]) -> Plan fails SplitError | Finis
   }
 
   claim if succeeds { result.follows_the_rules(race) }
-  claim if succeeds { result.reports_lost_time(race) }
-  claim if succeeds { result.shares_time_by_grade(race) }
+  claim if succeeds and race.hills is none { result.reports_lost_time(race) }
+  claim if succeeds and race.hills is none { result.shares_time_by_grade(race) }
   claim if succeeds {
     ties_go_to_the_earlier(race.course[result.km_done..], result.times_ms)
   }
 
   last = furthest(recorded, race.course.size)
   remaining = race.course[last.km..]
-  fastest_ms = remaining.sum(km => i128(km.fastest_ms(race.cap)))
+  fastest_ms = remaining.sum(km => km.limit_ms(race.cap, race.hills))
   earliest_finish_ms = Millis.of(fastest_ms + last.elapsed_ms) else fail FinishTooLate {}
 
   // Once the race is over, there's nothing left to spend any spare time on.
@@ -129,12 +136,20 @@ pub fn rebalance(race: Race, recorded: [Split]) -> Plan fails SplitError | Finis
     max(race.target_ms, earliest_finish_ms)
   }
 
-  pacing = Pacing.new(race.target_ms, distance_m(race.course), race.cap)
+  budget_ms = finish_ms - last.elapsed_ms
+  (due_ms, times_ms) = if race.hills is some(hills) {
+    first = FirstPlan.of(race.course, race.target_ms, race.cap, hills) else fail FinishTooLate {}
+    (first.times_ms[..last.km].sum(), first.replan(last.km, budget_ms))
+  } else {
+    pacing = Pacing.new(race.target_ms, distance_m(race.course), race.cap)
+    (race.even_pace_ms(last.km), pacing.spread(budget_ms, remaining))
+  }
+
   Plan {
     km_done: last.km,
     elapsed_ms: last.elapsed_ms,
-    lost_ms: last.elapsed_ms - race.even_pace_ms(last.km),
-    times_ms: pacing.spread(finish_ms - last.elapsed_ms, remaining),
+    lost_ms: last.elapsed_ms - due_ms,
+    times_ms,
     finish_ms,
     shortfall_ms: max(finish_ms - race.target_ms, 0),
   }
@@ -149,21 +164,22 @@ fn Race.even_pace_ms(self, km_done: Size) -> Millis {
 
 spec fn Race.earliest_finish_ms(self, km_done: Int, elapsed_ms: Int) -> Int {
   if not 0 <= km_done <= @course.size { return elapsed_ms }
-  elapsed_ms + @course[km_done..].sum(km => km.fastest_ms(@cap))
+  elapsed_ms + @course[km_done..].sum(km => km.limit_ms(@cap, @hills))
 }
 
-// The rules of SPEC.md.
+// The rules of SPEC.md. With hill figures, the fastest legal total goes by the climbs' limits.
 pub spec fn Plan.follows_the_rules(self, race: Race) -> Bool {
   if @km_done + @times_ms.size != race.course.size { return false }
 
   remaining = race.course[@km_done..]
-  fastest_ms = remaining.sum(km => km.fastest_ms(race.cap))
+  fastest_ms = remaining.sum(km => km.limit_ms(race.cap, race.hills))
   allowed_ms = race.target_ms - @elapsed_ms
   (remaining.is_empty() or @times_ms.sum() == max(allowed_ms, fastest_ms))
     and @shortfall_ms == max(fastest_ms - allowed_ms, 0)
     and @finish_ms == @elapsed_ms + @times_ms.sum()
     and climbs_are_never_faster(remaining, @times_ms)
     and every i, km in remaining { is_within_cap(km, @times_ms[i], race.cap) }
+    and every i, km in remaining { is_within_limit(km, @times_ms[i], race.cap, race.hills) }
 }
 
 // Whether `lost_ms` is how far the runner is behind an even pace, rounded up. The metres are added

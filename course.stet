@@ -85,7 +85,7 @@ pub fn Kilometre.fastest_ms(self, cap: Pace) -> Millis {
 pub fn Kilometre.limit_ms(self, cap: Pace, hills: HillFigures?) -> i128 {
   claim is_within_limit(self, result, cap, hills)
   claim not is_within_limit(self, result - 1, cap, hills)
-  claim result >= @fastest_ms(cap)
+  claim @fastest_ms(cap) <= result <= 4 * cap
 
   figures = hills else return @fastest_ms(cap)
   if @climb_m <= 0 { return @fastest_ms(cap) }
@@ -98,6 +98,11 @@ pub fn Kilometre.limit_ms(self, cap: Pace, hills: HillFigures?) -> i128 {
 internal fn Kilometre.effort(self, hills: HillFigures) -> Effort {
   claim result == stated_effort(self, hills)
 
+  prove @grade() == @climb_m.sign() * (@climb_m.abs() * 1000 / @length_m) by {
+    cases @climb_m.sign()
+  }
+
+  prove (@grade() > 0) == (@climb_m > 0)
   grade = @grade().clamp(-steepest_descent, steepest_climb)
   flat_effort + grade * if grade > 0 { hills.up } else { hills.down }
 }

@@ -1,10 +1,17 @@
 // Plans a race by effort, for a runner who has given their hill figures.
 
+part proofs/effort
+
 must not panic
 
-import ./course { HillFigures, Kilometre, Millis, Pace }
-import ./legs { Leg, Level, fit, ticks_per_ms }
-import ./spread { graded_leg }
+import ./course {
+  HillFigures, Kilometre, Millis, Pace, climbs_are_never_faster, ties_go_to_the_earlier,
+}
+import ./legs { Leg, Level, fit, is_no_faster, is_rounded_at, level_limit, ticks_per_ms }
+import ./shares {
+  are_no_longer, has_its_effort, has_its_share_from, is_shared_by_effort, is_shared_from,
+}
+import ./spread { graded_leg, is_near_the_rate, steeper_is_no_faster }
 
 // The plan that's given before any split.
 pub type FirstPlan {
@@ -14,6 +21,13 @@ pub type FirstPlan {
   pub readonly times_ms: List<Millis>,
   level: Level,  // The times were rounded down at this level, and then some were topped up.
 }
+  claim @level < level_limit and @times_ms.size == @course.size
+  claim every i, km in @course {
+    is_rounded_at(@level, effort_leg(km, @cap, @hills), @times_ms[i])
+  }
+  claim @times_ms.sum() <= Int.max_value()
+  claim climbs_are_never_faster(@course, @times_ms)
+  claim ties_go_to_the_earlier(@course, @times_ms)
 
 // Shares the target by length times effort, as far as the limits allow. Returns none if the finish
 // would be too large to represent.
@@ -23,8 +37,19 @@ pub fn FirstPlan.of(
   cap: Pace,
   hills: HillFigures,
 ) -> FirstPlan? {
+  spec least_ms = course.sum(km => km.limit_ms(cap, hills))
+  claim (result is none) == (least_ms > Int.max_value())
+  claim if result is some(plan) {
+    plan.course == course
+      and plan.cap == cap
+      and plan.hills == hills
+      and (course.is_empty() or plan.times_ms.sum() == max(target_ms, least_ms))
+      and is_shared_by_effort(course, plan.times_ms, cap, hills)
+  }
+
   fastest_ms = try Millis.of(course.sum(km => km.limit_ms(cap, hills)))
   shared = fit(max(target_ms, fastest_ms), course.map(km => effort_leg(km, cap, hills)))
+  proof starts_by_the_rules(course, cap, hills, shared.level, shared.times_ms)
   FirstPlan { course, cap, hills, times_ms: shared.times_ms, level: shared.level }
 }
 
@@ -33,9 +58,20 @@ pub fn FirstPlan.of(
 pub fn FirstPlan.replan(self, km_done: Size, budget_ms: Millis) -> List<Millis> {
   proved require km_done <= @course.size
   proved require budget_ms >= @course[km_done..].sum(km => km.limit_ms(@cap, @hills))
+  spec kilometres = @course[km_done..]
+  spec first_ms = @times_ms[km_done..]
+  claim result.size == kilometres.size
+  claim kilometres.is_empty() or result.sum() == budget_ms
+  claim every i, km in kilometres { result[i] >= km.limit_ms(@cap, @hills) }
+  claim climbs_are_never_faster(kilometres, result)
+  claim ties_go_to_the_earlier(kilometres, result)
+  claim is_shared_from(first_ms, kilometres, result, @cap, @hills)
+  claim are_no_longer(result, first_ms) or are_no_longer(first_ms, result)
 
   left = List.filled_by(@course.size - km_done, i => @leg(km_done + i))
-  fit(budget_ms, left).times_ms
+  shared = fit(budget_ms, left)
+  proof goes_on_by_the_rules(self, km_done, shared.level, shared.times_ms)
+  shared.times_ms
 }
 
 // A kilometre that was topped up lags by a level, or it could get a second odd millisecond before

@@ -50,10 +50,7 @@ pub fn fit(budget_ms: Millis, legs: [Leg]) -> Fit {
   proved require budget_ms >= legs.sum(leg => leg.limit_ms)
   claim result.times_ms.size == legs.size
   claim legs.is_empty() or result.times_ms.sum() == budget_ms
-  claim every i, leg in legs {
-    leg.time_at(result.level) <= result.times_ms[i] <= leg.time_at(result.level + 1)
-  }
-
+  claim every i, leg in legs { is_rounded_at(result.level, leg, result.times_ms[i]) }
   claim every j in 0..legs.size {
     every i in 0..j {
       if legs[i] == legs[j] { 0 <= result.times_ms[i] - result.times_ms[j] <= 1 }
@@ -70,6 +67,11 @@ pub fn fit(budget_ms: Millis, legs: [Leg]) -> Fit {
   prove every leg in legs { leg.time_at(level + 1) <= leg.time_at(level) + 1 }
 
   Fit { level, times_ms: top_up(least, most, budget_ms) }
+}
+
+// Whether this is the leg's time at the level, or at the next one.
+pub spec fn is_rounded_at(level: Level, leg: Leg, time_ms: Int) -> Bool {
+  level < level_limit and leg.time_at(level) <= time_ms <= leg.time_at(level + 1)
 }
 
 // Raises each time from its least toward its most, earliest first, until they add up to the budget.
@@ -136,3 +138,21 @@ fn fits(level: Level, budget_ms: Millis, legs: [Leg]) -> Bool {
 }
 
 spec fn total_at(level: Level, legs: [Leg]) -> Int { legs.sum(leg => leg.time_at(level)) }
+
+// Leg `b` starts no faster than `a`, has moved at least as far, and has steps that keep it slower.
+// A leg that starts from nothing is at its limit at any lower level, whatever its step.
+pub proof fn is_no_faster(a: Leg, level_a: Level, b: Leg, level_b: Level) {
+  require a.start <= b.start, a.limit_ms <= b.limit_ms, level_a + a.lead <= level_b + b.lead
+  require a.step_up <= b.step_up, a.step_down >= b.step_down or a.start == 0
+  claim a.time_at(level_a) <= b.time_at(level_b)
+
+  steps_a = level_a + a.lead
+  steps_b = level_b + b.lead
+  if steps_a >= 0 {
+    mul_monotonic(steps_a, steps_b, a.step_up)
+    mul_monotonic(a.step_up, b.step_up, steps_b)
+  } else if steps_b < 0 and a.start > 0 {
+    mul_monotonic(steps_a, steps_b, a.step_down)
+    mul_monotonic(b.step_down, a.step_down, -steps_b)
+  }
+}

@@ -1,12 +1,16 @@
 // What must never happen to a runner, stated without the package's own rules and helpers.
 
-part proofs/climbs
+part proofs/climbs, proofs/first_plan, proofs/limits
 
 // rebalancer.stet doesn't import this file, so its own line doesn't cover these claims.
 must be proved
 
-import ./rebalancer { Kilometre, Millis, Pace, Plan, Race, Split, rebalance }
-import ./shares { fair_pace_ns, has_its_share }
+import ./rebalancer { HillFigures, Kilometre, Millis, Pace, Plan, Race, Split, rebalance }
+import ./course { climbs_are_never_faster, is_within_limit }
+import ./effort { FirstPlan }
+import ./shares {
+  are_no_longer, fair_pace_ns, has_its_share, has_its_share_from, is_shared_by_effort,
+}
 
 // Nobody is told that time is lost for good if some other way of running the rest, within their
 // limits, would get any of it back.
@@ -15,6 +19,23 @@ pub proof fn never_gives_up_too_soon(race: Race, recorded: [Split], other_ms: [M
       and plan.shortfall_ms > 0
       and is_legal(race, plan.km_done, other_ms) {
     plan.elapsed_ms + other_ms.sum() >= race.target_ms + plan.shortfall_ms
+  }
+
+  if rebalance(race, recorded) returns plan and is_legal(race, plan.km_done, other_ms) {
+    limits_are_the_fastest(race, plan.km_done, other_ms)
+  }
+}
+
+// Nobody is asked to beat their cap, or their limit on a climb.
+pub proof fn never_asks_too_much_of_a_kilometre(race: Race, recorded: [Split]) {
+  claim if rebalance(race, recorded) returns plan { is_legal(race, plan.km_done, plan.times_ms) }
+
+  if rebalance(race, recorded) returns plan {
+    prove every i, time in plan.times_ms {
+      is_sustainable(race, race.course[plan.km_done + i], time)
+    } by {
+      is_the_limit(race, race.course[plan.km_done + i], time)
+    }
   }
 }
 
@@ -36,6 +57,57 @@ pub proof fn never_misleads_about_being_behind(race: Race, recorded: [Split]) {
   }
 }
 
+// Nobody with hill figures is told that they're behind if the rest of their first plan would get
+// them to its finish in time, or that they aren't if it wouldn't.
+pub proof fn never_misleads_about_the_first_plan(race: Race, recorded: [Split]) {
+  claim if race.hills is not none
+      and rebalance(race, []) returns first
+      and rebalance(race, recorded) returns plan {
+    plan.lost_ms == plan.elapsed_ms + first.times_ms[plan.km_done..].sum() - first.finish_ms
+  }
+
+  never_starts_from_another_plan(race, recorded)
+}
+
+// Nobody who is exactly on their first plan is told that they've lost time, or given another plan.
+pub proof fn never_disturbs_a_runner_on_plan(race: Race, recorded: [Split]) {
+  claim if race.hills is not none
+      and rebalance(race, []) returns first
+      and rebalance(race, recorded) returns plan
+      and plan.elapsed_ms == first.times_ms[..plan.km_done].sum() {
+    plan.lost_ms == 0 and plan.times_ms == first.times_ms[plan.km_done..]
+  }
+
+  never_starts_from_another_plan(race, recorded)
+  if race.hills is not none
+      and rebalance(race, []) returns first
+      and rebalance(race, recorded) returns plan
+      and plan.elapsed_ms == first.times_ms[..plan.km_done].sum() {
+    stays_on_plan(race, first.times_ms, plan)
+  }
+}
+
+// Nobody is measured against a plan that they weren't given. The one that they get before any split
+// shares the target by effort, and every later one starts from it.
+pub proof fn never_starts_from_another_plan(race: Race, recorded: [Split]) {
+  claim if race.hills is some(hills) and rebalance(race, []) returns first {
+    is_shared_by_effort(race.course, first.times_ms, race.cap, hills)
+  }
+
+  claim if race.hills is not none
+      and rebalance(race, []) returns first
+      and rebalance(race, recorded) returns plan {
+    plan.starts_from(first.times_ms, race)
+  }
+
+  if race.hills is some(hills)
+      and rebalance(race, []) returns first
+      and FirstPlan.of(race.course, race.target_ms, race.cap, hills) is some(made) {
+    stays_on_plan(race, made.times_ms, first)
+    prove first.times_ms == made.times_ms
+  }
+}
+
 // Nobody who has real time to make up, a second for each kilometre that's left, has to run a climb
 // as fast as the flat, or the flat as fast as a descent, unless both are at the cap. A smaller loss
 // could be rounded away.
@@ -49,7 +121,15 @@ pub proof fn never_ignores_a_hill(race: Race, recorded: [Split], harder: Size, e
       or plan.times_ms[harder] == plan.times_ms[easier] == race.cap
   }
 
-  if rebalance(race, recorded) returns plan { hills_count(race, plan, harder, easier) }
+  if rebalance(race, recorded) returns plan {
+    if race.hills is some(hills) {
+      if FirstPlan.of(race.course, race.target_ms, race.cap, hills) is some(first) {
+        hills_count_from(first.times_ms, race, hills, plan, harder, easier)
+      }
+    } else {
+      hills_count(race, plan, harder, easier)
+    }
+  }
 }
 
 // Whether these are whole kilometres, and go uphill and flat, flat and downhill, or up and down.

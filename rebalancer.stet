@@ -12,7 +12,7 @@ import ./course {
   climbs_are_never_faster, distance_m, is_within_cap, is_within_limit, ties_go_to_the_earlier,
 }
 import ./effort { FirstPlan }
-import ./shares { is_shared_by_grade }
+import ./shares { are_no_longer, is_shared_by_grade, is_shared_from }
 import ./splits { furthest, is_furthest }
 import ./spread { Pacing }
 
@@ -120,6 +120,11 @@ pub fn rebalance(race: Race, recorded: [Split]) -> Plan fails SplitError | Finis
   claim if succeeds { result.follows_the_rules(race) }
   claim if succeeds and race.hills is none { result.reports_lost_time(race) }
   claim if succeeds and race.hills is none { result.shares_time_by_grade(race) }
+  claim if succeeds and race.hills is some(hills) {
+    FirstPlan.of(race.course, race.target_ms, race.cap, hills) is some(first)
+      and result.starts_from(first.times_ms, race)
+  }
+
   claim if succeeds {
     ties_go_to_the_earlier(race.course[result.km_done..], result.times_ms)
   }
@@ -199,4 +204,16 @@ pub spec fn Plan.shares_time_by_grade(self, race: Race) -> Bool {
 
   even_ns = race.target_ms * 1_000_000_000 / race.course.sum(km => km.length_m)
   is_shared_by_grade(race.course[@km_done..], @times_ms, even_ns, race.cap)
+}
+
+// Whether the race has hill figures, and lost time and the shares are measured from these times for
+// its whole course. The kilometres that are left all move the same way from there.
+pub spec fn Plan.starts_from(self, first_ms: [Millis], race: Race) -> Bool {
+  hills = race.hills else return false
+  if not @km_done <= first_ms.size == race.course.size { return false }
+
+  rest_ms = first_ms[@km_done..]
+  @lost_ms == @elapsed_ms - first_ms[..@km_done].sum()
+    and is_shared_from(rest_ms, race.course[@km_done..], @times_ms, race.cap, hills)
+    and (are_no_longer(@times_ms, rest_ms) or are_no_longer(rest_ms, @times_ms))
 }

@@ -1,13 +1,17 @@
 // Spreads a budget of milliseconds over some kilometres, which all start at the same even pace. The
 // grade decides how far each one moves from there, and the cap stops it.
 
+part proofs/even_pace
+
 must not panic
 
 import ./course {
   Kilometre, Millis, Pace, climbs_are_never_faster, is_within_cap, ties_go_to_the_earlier,
 }
-import ./legs { Lead, Leg, Ticks, fit, ticks_per_ms }
-import ./shares { is_shared_by_grade }
+import ./legs {
+  Lead, Leg, Level, Ticks, fit, is_no_faster, is_rounded_at, level_limit, ticks_per_ms,
+}
+import ./shares { fair_pace_ns, has_its_share, is_shared_by_grade }
 
 // The share of a flat kilometre. Each thousandth of grade adds or removes one.
 const flat_share = 100
@@ -46,7 +50,9 @@ pub fn Pacing.spread(self, budget_ms: Millis, kilometres: [Kilometre]) -> List<M
   claim ties_go_to_the_earlier(kilometres, result)
   claim is_shared_by_grade(kilometres, result, @even, @cap)
 
-  fit(budget_ms, kilometres.map(km => @leg(km))).times_ms
+  shared = fit(budget_ms, kilometres.map(km => @leg(km)))
+  proof keeps_the_rules(self, kilometres, shared.level, shared.times_ms)
+  shared.times_ms
 }
 
 // Leading by the climb puts a hillier kilometre at least one level ahead, so an odd millisecond

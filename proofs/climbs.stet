@@ -7,6 +7,7 @@ part of proved
 const steep_rate = -5_000_000
 
 proof fn hills_count(race: Race, plan: Plan, harder: Size, easier: Size) {
+  require race.hills is none
   require plan.follows_the_rules(race),
     plan.reports_lost_time(race),
     plan.shares_time_by_grade(race)
@@ -76,4 +77,80 @@ proof fn covers_the_rest(target_ms: Int, due_ms: Int, run_m: Int, left_m: Int, e
 
   course_m = run_m + left_m
   mul_monotonic(target_ms * 1_000_000_000, (even_ns + 1) * course_m, left_m)
+}
+
+// The same holds with hill figures, since the first plan never has the harder kilometre faster.
+proof fn hills_count_from(
+  first_ms: [Millis],
+  race: Race,
+  hills: HillFigures,
+  plan: Plan,
+  harder: Size,
+  easier: Size,
+) {
+  require race.hills == hills, plan.follows_the_rules(race), plan.starts_from(first_ms, race)
+  require climbs_are_never_faster(race.course, first_ms), first_ms.sum() >= race.target_ms
+  claim if plan.lost_ms >= 1000 * plan.times_ms.size
+      and harder < plan.times_ms.size
+      and easier < plan.times_ms.size
+      and is_harder(race.course[plan.km_done + harder], race.course[plan.km_done + easier]) {
+    plan.times_ms[harder] > plan.times_ms[easier]
+      or plan.times_ms[harder] == plan.times_ms[easier] == race.cap
+  }
+
+  left = race.course[plan.km_done..]
+  rest_ms = first_ms[plan.km_done..]
+  times = plan.times_ms
+  if plan.lost_ms < 1000 * times.size or harder >= times.size or easier >= times.size { return }
+  if not is_harder(left[harder], left[easier]) { return }
+
+  prove left[easier].limit_ms(race.cap, hills) == race.cap and times[harder] >= race.cap
+
+  // A plan with a shortfall has every kilometre at its limit.
+  if plan.shortfall_ms > 0 {
+    prove every i, km in left { times[i] >= km.limit_ms(race.cap, race.hills) } by {
+      is_the_limit(race, km, times[i])
+    }
+
+    prove times[easier] == race.cap
+    return
+  }
+
+  prove times.sum() + plan.lost_ms <= rest_ms.sum()
+  prove rest_ms[harder] >= rest_ms[easier]
+  prove every rate: i128 {
+    if every i, km in left {
+      has_its_share_from(rest_ms[i], km, times[i], rate, race.cap, hills)
+    } {
+      times[harder] > times[easier] or times[harder] == times[easier] == race.cap
+    }
+  } by {
+    if rate > steep_rate {
+      makes_up_little_of(rest_ms, left, times, rate, race.cap, hills)
+    } else {
+      prove fair_pace_ns(left[harder], 0, rate) >= fair_pace_ns(left[easier], 0, rate) + 5_000_000
+    }
+  }
+}
+
+// At a gentler rate, each kilometre makes up under 960 ms of its time in the first plan.
+proof fn makes_up_little_of(
+  first_ms: [Millis],
+  left: [Kilometre],
+  times: [Millis],
+  rate: Int,
+  cap: Pace,
+  hills: HillFigures,
+) {
+  require rate > steep_rate, first_ms.size == times.size == left.size
+  require every i, km in left {
+    has_its_share_from(first_ms[i], km, times[i], rate, cap, hills)
+  }
+
+  claim times.sum() + 960 * left.size >= first_ms.sum()
+
+  if left.is_empty() { return }
+  km = left[0]
+  mul_monotonic(-950_000_000, fair_pace_ns(km, 0, rate), km.length_m)
+  makes_up_little_of(first_ms[1..], left[1..], times[1..], rate, cap, hills)
 }

@@ -3,7 +3,7 @@
 
 import cli
 import grants
-import rebalancer { Climb, Kilometre, Millis, Plan, Race }
+import rebalancer { Climb, HillFigures, Kilometre, Millis, Plan, Race }
 import settings
 import unicode
 import web
@@ -13,11 +13,13 @@ const climbs: List<Climb> = [
   -6, 0, 12, 25, 38, 9, -22, -41, -14, 0, 3, 18, 30, -8, -27, -16, -5, 0, 2, -4, 0,
 ]
 
-// The target is 3:30:00, and the runner can't sustain more than 4:48 for a kilometre.
+// The target is 3:30:00, and the runner can't sustain more than 4:40 for a flat kilometre. Each 1%
+// of climb makes a kilometre 3% longer for them, and each 1% of descent 1.5% shorter.
 const marathon = Race {
   course: climbs.map(climb_m => Kilometre { climb_m }) + [Kilometre { length_m: 195 }],
   target_ms: 210 * 60_000,
-  cap: 288_000,
+  cap: 280_000,
+  hills: HillFigures { up: 30, down: 15 },
 }
 
 // Prints a new plan for a marathon.

@@ -5,11 +5,11 @@ with rebalancer
 test "the report has a row for each kilometre that's left" {
   grants.Site.record("ann", km: 40, elapsed_ms: 11_950_000)
   expect report(marathon, rebalancer.fetch_plan(marathon, "ann")) == """
-    After km 40: 0:05.457 behind
+    After km 40: 0:00.830 ahead
     km  length  climb      time
-    41  1000 m   -4 m  4:56.075
-    42  1000 m    0 m  4:56.172
-    43   195 m    0 m  0:57.753
+    41  1000 m   -4 m  4:55.151
+    42  1000 m    0 m  4:56.945
+    43   195 m    0 m  0:57.904
     Finish in 3:30:00.000: on target
     """
 }
@@ -17,13 +17,13 @@ test "the report has a row for each kilometre that's left" {
 test "the report says what can't be recovered" {
   grants.Site.record("ann", km: 42, elapsed_ms: 12_610_000)
   text = report(marathon, rebalancer.fetch_plan(marathon, "ann"))
-  expect text.ends_with("Finish in 3:31:06.160: 1:06.160 can't be recovered")
+  expect text.ends_with("Finish in 3:31:04.600: 1:04.600 can't be recovered")
 }
 
 test "the report says when the runner is ahead" {
   grants.Site.record("ann", km: 40, elapsed_ms: 11_900_000)
   text = report(marathon, rebalancer.fetch_plan(marathon, "ann"))
-  expect text.starts_with("After km 40: 0:44.543 ahead\n")
+  expect text.starts_with("After km 40: 0:50.830 ahead\n")
 }
 
 const sample_splits: [u8] = embed "service/runs/ann/splits"
@@ -50,7 +50,7 @@ test "the demo replans the sample run over HTTP" with scenarios {
     ran = run_command("ann")
     lines = ran.stdout.lines()
     expect ran.exit_code == 0 and lines.size == 25
-    expect lines[0] == "After km 21: 2:36.025 behind"
+    expect lines[0] == "After km 21: 2:52.453 behind"
     expect lines[24] == "Finish in 3:30:00.000: on target"
   })
 }

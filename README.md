@@ -2,7 +2,8 @@
 A Stet package for a watch companion or a coaching dashboard. It fetches a runner's live splits, and
 spreads the time that they've lost over the kilometres still to run. Climbs get a smaller share and
 descents a larger one, no kilometre is faster than the runner's cap, and any time that can't be
-recovered is reported. All times are whole milliseconds.
+recovered is reported. Given a runner's hill figures, it plans an even effort and not an even pace.
+All times are whole milliseconds.
 
 ## Using it
 Add it with `stet add DIR running/rebalancer`, and put this line below its entry in package.stet:
@@ -46,12 +47,13 @@ fetch, so to follow a race, put the `with` inside your loop, or raise `max_calls
 
 A course has at least one `Kilometre`. Each is 1 to 1,000 m long, so a marathon ends with one of
 195 m, and `climb_m` is its net gain in height, from -1,000 to 1,000. A value that's out of range
-panics, so check outside data with `Course.of`, `Length.of`, `Climb.of`, `Millis.of` and `Pace.of`.
+panics, so check outside data with `Course.of`, `Length.of`, `Climb.of`, `Millis.of`, `Pace.of` and
+`HillFigure.of`.
 
 | In a `Plan` | Meaning |
 |-|-|
 | `km_done`, `elapsed_ms` | The furthest split. |
-| `lost_ms` | How far the runner is behind an even pace, or negative if they're ahead. |
+| `lost_ms` | How far the runner is behind an even pace, or with hill figures their first plan. It's negative if they're ahead. |
 | `times_ms` | A time for each remaining kilometre, starting with `course[km_done]`. |
 | `finish_ms` | The finish that those times lead to. |
 | `shortfall_ms` | The time that can't be recovered. |
@@ -60,7 +62,7 @@ panics, so check outside data with `Course.of`, `Length.of`, `Climb.of`, `Millis
 |-|-|
 | `error.Error` | The call failed, or its reply was malformed. An unknown run's `cause` is `:missing`. |
 | `SplitError` | The furthest split is past the course's end, another split contradicts it, or it says that a kilometre ended at 0 ms. |
-| `FinishTooLate` | The finish doesn't fit in an Int. |
+| `FinishTooLate` | The finish doesn't fit in an Int, or with hill figures the first plan's doesn't. A `SplitError` comes first. |
 
 ## The coaching service
 The package calls the service named `coaching` with `GET /runs/{run_id}/splits`, and expects:
@@ -85,34 +87,98 @@ test "a slow first kilometre is made up" with rebalancer {
 ```
 
 ## How time is shared
-Every kilometre starts at the even pace that meets the target. Its share of the lost time goes by its
-length, less a tenth for each 1% that it climbs, or plus a tenth for each 1% that it descends. Grades
-are cut to tenths of a percent, and count as 9% at most. What the cap keeps one kilometre from making
-up goes to the others. A runner who is ahead gets the spare time back, and climbs get more of it.
+Without hill figures, every kilometre starts at the even pace that meets the target. Its share of the
+lost time goes by its length, less a tenth for each 1% that it climbs, or plus a tenth for each 1%
+that it descends. Grades are cut to tenths of a percent, and count as 9% at most. What the cap keeps
+one kilometre from making up goes to the others. A runner who is ahead gets the spare time back, and
+climbs get more of it.
+
+## Planning by effort
+A `Race` may carry the runner's two hill figures in `hills`, each a whole number from 0 to 100. `up`
+is how many thousandths longer a kilometre takes for each 1% of climb, and `down` is how many
+thousandths shorter for each 1% of descent.
+
+```stet
+test "a runner with hill figures is planned an even effort" {
+  hilly = Race {
+    course: [0, 50, 0, -50].map(climb_m => Kilometre { length_m: 1000, climb_m }),
+    target_ms: 1_230_000,
+    cap: 260_000,
+    hills: rebalancer.HillFigures { up: 40, down: 20 },
+  }
+
+  // The climb of 5% takes 1.2 times as long as the flat, and the descent 0.9 times.
+  expect rebalancer.rebalance(hilly, []).times_ms == [300_000, 360_000, 300_000, 270_000]
+
+  // The runner is 15 seconds behind that after one kilometre, and makes up most on the descent.
+  plan = rebalancer.rebalance(hilly, [rebalancer.Split { km: 1, elapsed_ms: 315_000 }])
+  expect plan.lost_ms == 15_000 and plan.times_ms == [357_500, 295_000, 262_500]
+}
+```
+
+With any figures, even 0 and 0:
+- **Effort** is 1 on the flat, and moves by the figure and the grade. Grades are cut to tenths of a
+  percent. For effort, a climb counts as 30% at most, and a descent as 9% at most.
+- **A climb's limit** is its time at the cap multiplied by its effort, rounded up once: 312,000 in
+  the example. On the flat and downhill, the limit is the cap. No kilometre is planned faster than
+  its limit, and the shortfall goes by the limits.
+- **The first plan** is the one that's given before any split. It shares the target by length times
+  effort. A kilometre that would beat its limit is held there, and the others share the rest. If the
+  target is out of reach, all are at their limits.
+- **Lost time** is the elapsed time minus the first plan's times for the kilometres that are done. If
+  the first plan misses the target, a runner can be ahead of it and still have a shortfall.
+- **A later plan** starts from the first plan's remaining times. The difference between their total
+  and the time that's left is shared as "How time is shared" says. What a limit keeps one kilometre
+  from making up goes to the others, even if a climb then makes up more than a descent.
+
+## Limits
+- Without hill figures, a runner who is on plan is given the same pace uphill and down.
+- After the last kilometre, the plan is empty and its finish is the real one. An early finish has no
+  shortfall.
+- The service's API and the sizes of the shares are the ones above, and can't be set.
+- The target is on the service's clock. A split for km 0 is when the runner crossed the start line,
+  so a late one counts as lost.
+- Splits come in any order, so two times for the furthest kilometre are a contradiction, and not a
+  correction. There's no plan until the next kilometre is recorded, and none if it was the finish.
+- A split is believed however fast it is.
+- A run's id may have a slash, which is sent as `%2F`. See the warning under "The coaching service".
 
 ## The demo
-demo/main.stet replans a hilly marathon from halfway. Any static file server can be its service:
+demo/main.stet replans a hilly marathon from halfway, with hill figures of 30 up and 15 down. Any
+static file server can be its service:
 
     python3 -m http.server 8000 --bind 127.0.0.1 -d demo/service &
     stet build demo/main.stet -o tmp/demo
     COACH_URL=http://127.0.0.1:8000 tmp/demo ann
 
 ## What's proved
-For every plan that `rebalance` or `fetch_plan` returns:
+For every plan that `rebalance` or `fetch_plan` returns, with hill figures or without them (when
+every kilometre's limit is the cap):
 - If any kilometres remain, their times add up to the target minus the elapsed time, or to the
-  fastest total that the cap allows if that's longer.
-- The shortfall is exact, and no other plan within the cap would recover any of it.
-- No kilometre is faster than the cap.
+  fastest total that the limits allow if that's longer.
+- The shortfall is exact, and no other plan within the limits would recover any of it.
+- No kilometre is faster than the cap, or than its limit.
 - Of two kilometres of equal length, the one with more climb is never the faster. If their climbs
   are equal too, the earlier has the same time or a millisecond more.
-- Time is shared as "How time is shared" says. One rate of making up time, or of giving it back,
-  fits every kilometre: each is within a millisecond of what its share comes to at that rate,
-  rounded down, or is at the cap if that would be too fast.
+- Time is shared as "How time is shared" says, starting from an even pace or from the first plan.
+  One rate of making up time, or of giving it back, fits every kilometre: each is within a
+  millisecond of what its share comes to at that rate, rounded down, or is at its limit if that would
+  be too fast.
 - Hills are never ignored. If the runner has lost at least a second for each kilometre that's left,
   then among those of 1,000 m a climb is slower than the flat, and both are slower than a descent,
   unless the two that are compared are both at the cap.
-- `lost_ms` is the time behind an even pace over the metres that were run, rounded up. It's positive
-  exactly when an even pace from here would miss the target.
+
+Without hill figures, `lost_ms` is the time behind an even pace over the metres that were run,
+rounded up. It's positive exactly when an even pace from here would miss the target.
+
+With hill figures:
+- One pace for the flat fits the whole first plan: each kilometre is within a millisecond of its
+  length times its effort at that pace, rounded down, or is at its limit if that would be too fast.
+- `lost_ms` is the elapsed time minus the first plan's times so far. It's exactly how much later than
+  the first plan's finish the runner would be, if they ran the rest of that plan.
+- A runner whose furthest split is exactly on the first plan has lost no time, and is given the rest
+  of that plan, to the millisecond.
+- No plan makes one kilometre faster than in the first plan and another slower.
 
 `rebalance` starts from the furthest split that it's given. It always ends, and doesn't panic unless
 memory runs out. It fails only for the reasons above, and a `SplitError` names splits that really
@@ -126,9 +192,10 @@ assumes that your `grants.Site` doesn't itself call back into the package.
 The proofs start from the decoded reply. These are only tested:
 - the request's path and method, its retries and timeout, and reading the reply's JSON
 - that shares are close to those of a plain model with no rounding, and that a runner who follows a
-  marathon's plan isn't given a different one
+  marathon's new plan isn't given a different one
 - that a failure reaches you unchanged from `fetch_splits` or `fetch_plan`
+- that plans without hill figures give each odd millisecond where earlier versions did
 - the wording of errors, the fake and the demo
 
-The ranges of `Course`, `Length`, `Climb`, `Millis` and `Pace` are checked at run time, where your
-code makes such a value.
+The ranges of `Course`, `Length`, `Climb`, `Millis`, `Pace` and `HillFigure` are checked at run time,
+where your code makes such a value.

@@ -1,5 +1,5 @@
 #!/bin/sh
-# Builds README.md's program and runs its test as an importer would, with only the grants that
+# Builds README.md's program and runs its tests as an importer would, with only the grants that
 # README.md asks for. The package's own tests have more rights, so they pass even if the package or
 # its fake calls something that an importer's copy may not.
 set -eu
@@ -21,7 +21,7 @@ grep '^ *may use ' "$package/README.md" | sed 's/^ */  /' >> package.stet
 
 mkdir src
 example 1 > src/main.stet
-example 2 > src/main.tests
+{ example 2; echo; example 3; } > src/main.tests
 
 stet test > report 2>&1 || { cat report; exit 1; }
-grep '1 test passed' report
+grep '2 tests passed' report

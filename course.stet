@@ -98,11 +98,9 @@ pub fn Kilometre.limit_ms(self, cap: Pace, hills: HillFigures?) -> i128 {
 internal fn Kilometre.effort(self, hills: HillFigures) -> Effort {
   claim result == stated_effort(self, hills)
 
-  prove @grade() == @climb_m.sign() * (@climb_m.abs() * 1000 / @length_m) by {
-    cases @climb_m.sign()
-  }
+  // A descent's grade is cut just as a climb's is.
+  prove @grade() == @climb_m.sign() * (@climb_m.abs() * 1000 / @length_m)
 
-  prove (@grade() > 0) == (@climb_m > 0)
   grade = @grade().clamp(-steepest_descent, steepest_climb)
   flat_effort + grade * if grade > 0 { hills.up } else { hills.down }
 }

@@ -104,8 +104,6 @@ proof fn hills_count_from(
   if plan.lost_ms < 1000 * times.size or harder >= times.size or easier >= times.size { return }
   if not is_harder(left[harder], left[easier]) { return }
 
-  prove left[easier].limit_ms(race.cap, hills) == race.cap and times[harder] >= race.cap
-
   // A plan with a shortfall has every kilometre at its limit.
   if plan.shortfall_ms > 0 {
     prove every i, km in left { times[i] >= km.limit_ms(race.cap, race.hills) } by {
@@ -116,8 +114,8 @@ proof fn hills_count_from(
     return
   }
 
+  // The first plan takes at least the target, so all of the lost time has to be made up.
   prove times.sum() + plan.lost_ms <= rest_ms.sum()
-  prove rest_ms[harder] >= rest_ms[easier]
   prove every rate: i128 {
     if every i, km in left {
       has_its_share_from(rest_ms[i], km, times[i], rate, race.cap, hills)

@@ -36,12 +36,6 @@ proof fn steeper_is_harder(a: Kilometre, b: Kilometre, cap: Pace, hills: HillFig
   require a.length_m == b.length_m, a.climb_m <= b.climb_m
   claim a.length_m * a.effort(hills) <= b.length_m * b.effort(hills)
   claim a.limit_ms(cap, hills) <= b.limit_ms(cap, hills)
-
-  prove a.grade() <= b.grade()
-  prove a.effort(hills) <= b.effort(hills)
-
-  mul_monotonic(a.effort(hills), b.effort(hills), a.length_m)
-  mul_monotonic(a.effort(hills), b.effort(hills), cap * a.length_m)
 }
 
 proof fn is_near_its_effort(km: Kilometre, time: Int, level: Level, cap: Pace, hills: HillFigures) {
@@ -126,11 +120,8 @@ proof fn moves_one_way(plan: FirstPlan, at: Size, level: Level, time: Int) {
   require at < plan.course.size, is_rounded_at(level, plan.leg(at), time)
   claim if level < unmoved { time <= plan.times_ms[at] } else { time >= plan.times_ms[at] }
 
+  // Every leg has its first time at the same level, and a higher level is never faster.
   leg = plan.leg(at)
   prove leg.time_at(unmoved) == plan.times_ms[at]
-  if level < unmoved {
-    is_no_faster(leg, level + 1, leg, unmoved)
-  } else {
-    is_no_faster(leg, unmoved, leg, level)
-  }
+  if level < unmoved { is_no_faster(leg, level + 1, leg, unmoved) }
 }

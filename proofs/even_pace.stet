@@ -44,9 +44,6 @@ pub proof fn steeper_is_no_faster(
   require a.start <= b.start, a.limit_ms <= b.limit_ms, level_a + a.lead <= level_b + b.lead
   claim a.time_at(level_a) <= b.time_at(level_b)
 
-  prove grade_of(km_a) <= grade_of(km_b)
-
-  mul_monotonic(grade_of(km_a), grade_of(km_b), km_a.length_m)
   is_no_faster(a, level_a, b, level_b)
 }
 

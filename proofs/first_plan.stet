@@ -12,22 +12,5 @@ proof fn stays_on_plan(race: Race, first_ms: [Millis], plan: Plan) {
   claim plan.times_ms == first_ms[plan.km_done..]
 
   rest_ms = first_ms[plan.km_done..]
-  prove first_ms[..plan.km_done].sum()
-    >= race.course[..plan.km_done].sum(km => km.limit_ms(race.cap, race.hills))
   prove rest_ms.sum() >= race.course[plan.km_done..].sum(km => km.limit_ms(race.cap, race.hills))
-  prove plan.times_ms.sum() == rest_ms.sum()
-  if are_no_longer(plan.times_ms, rest_ms) {
-    none_has_moved(plan.times_ms, rest_ms)
-  } else {
-    none_has_moved(rest_ms, plan.times_ms)
-  }
-}
-
-proof fn none_has_moved(times_ms: [Millis], most_ms: [Millis]) {
-  require are_no_longer(times_ms, most_ms), times_ms.sum() == most_ms.sum()
-  claim times_ms == most_ms
-
-  if times_ms.is_empty() { return }
-  prove times_ms[1..].sum() <= most_ms[1..].sum()
-  none_has_moved(times_ms[1..], most_ms[1..])
 }

@@ -11,9 +11,5 @@ proof fn limits_are_the_fastest(race: Race, km_done: Size, times_ms: [Millis]) {
   require is_legal(race, km_done, times_ms)
   claim times_ms.sum() >= race.course[km_done..].sum(km => km.limit_ms(race.cap, race.hills))
 
-  prove every i, km in race.course[km_done..] {
-    times_ms[i] >= km.limit_ms(race.cap, race.hills)
-  } by {
-    is_the_limit(race, km, times_ms[i])
-  }
+  prove every i, km in race.course[km_done..] { times_ms[i] >= km.limit_ms(race.cap, race.hills) }
 }

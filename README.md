@@ -87,11 +87,11 @@ test "a slow first kilometre is made up" with rebalancer {
 ```
 
 ## How time is shared
-Without hill figures, every kilometre starts at the even pace that meets the target. Its share of the
-lost time goes by its length, less a tenth for each 1% that it climbs, or plus a tenth for each 1%
-that it descends. Grades are cut to tenths of a percent, and count as 9% at most. What the cap keeps
-one kilometre from making up goes to the others. A runner who is ahead gets the spare time back, and
-climbs get more of it.
+Without hill figures, every kilometre starts at the even pace that meets the target. Its share of
+the lost time goes by its length, less a tenth for each 1% that it climbs, or plus a tenth for each
+1% that it descends. Grades are cut to tenths of a percent, and count as 9% at most. What the cap
+keeps one kilometre from making up goes to the others. A runner who is ahead gets the spare time
+back, and climbs get more of it.
 
 ## Planning by effort
 A `Race` may carry the runner's two hill figures in `hills`, each a whole number from 0 to 100. `up`
@@ -125,8 +125,8 @@ With any figures, even 0 and 0:
 - **The first plan** is the one that's given before any split. It shares the target by length times
   effort. A kilometre that would beat its limit is held there, and the others share the rest. If the
   target is out of reach, all are at their limits.
-- **Lost time** is the elapsed time minus the first plan's times for the kilometres that are done. If
-  the first plan misses the target, a runner can be ahead of it and still have a shortfall.
+- **Lost time** is the elapsed time minus the first plan's times for the kilometres that are done.
+  If the first plan misses the target, a runner can be ahead of it and still have a shortfall.
 - **A later plan** starts from the first plan's remaining times. The difference between their total
   and the time that's left is shared as "How time is shared" says. What a limit keeps one kilometre
   from making up goes to the others, even if a climb then makes up more than a descent.
@@ -162,8 +162,8 @@ every kilometre's limit is the cap):
   are equal too, the earlier has the same time or a millisecond more.
 - Time is shared as "How time is shared" says, starting from an even pace or from the first plan.
   One rate of making up time, or of giving it back, fits every kilometre: each is within a
-  millisecond of what its share comes to at that rate, rounded down, or is at its limit if that would
-  be too fast.
+  millisecond of what its share comes to at that rate, rounded down, or is at its limit if that
+  would be too fast.
 - Hills are never ignored. If the runner has lost at least a second for each kilometre that's left,
   then among those of 1,000 m a climb is slower than the flat, and both are slower than a descent,
   unless the two that are compared are both at the cap.
@@ -174,8 +174,8 @@ rounded up. It's positive exactly when an even pace from here would miss the tar
 With hill figures:
 - One pace for the flat fits the whole first plan: each kilometre is within a millisecond of its
   length times its effort at that pace, rounded down, or is at its limit if that would be too fast.
-- `lost_ms` is the elapsed time minus the first plan's times so far. It's exactly how much later than
-  the first plan's finish the runner would be, if they ran the rest of that plan.
+- `lost_ms` is the elapsed time minus the first plan's times so far. It's exactly how much later
+  than the first plan's finish the runner would be, if they ran the rest of that plan.
 - A runner whose furthest split is exactly on the first plan has lost no time, and is given the rest
   of that plan, to the millisecond.
 - No plan makes one kilometre faster than in the first plan and another slower.
@@ -197,5 +197,5 @@ The proofs start from the decoded reply. These are only tested:
 - that plans without hill figures give each odd millisecond where earlier versions did
 - the wording of errors, the fake and the demo
 
-The ranges of `Course`, `Length`, `Climb`, `Millis`, `Pace` and `HillFigure` are checked at run time,
-where your code makes such a value.
+The ranges of `Course`, `Length`, `Climb`, `Millis`, `Pace` and `HillFigure` are checked at run
+time, where your code makes such a value.

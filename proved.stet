@@ -1,4 +1,5 @@
-// What must never happen to a runner, stated without the package's own rules and helpers.
+// What must never happen to a runner. Only `never_starts_from_another_plan`, which ties the first
+// plan to the others, is stated with the package's own rules and helpers.
 
 part proofs/climbs, proofs/first_plan, proofs/limits
 
@@ -8,9 +9,7 @@ must be proved
 import ./rebalancer { HillFigures, Kilometre, Millis, Pace, Plan, Race, Split, rebalance }
 import ./course { climbs_are_never_faster, is_within_limit }
 import ./effort { FirstPlan }
-import ./shares {
-  are_no_longer, fair_pace_ns, has_its_share, has_its_share_from, is_shared_by_effort,
-}
+import ./shares { fair_pace_ns, has_its_share, has_its_share_from, is_shared_by_effort }
 
 // Nobody is told that time is lost for good if some other way of running the rest, within their
 // limits, would get any of it back.

@@ -1,11 +1,15 @@
 # Notes
 
 ## Open questions
-None. The owner settled the earlier ones as they stood, and README.md gives them as limits.
+- May a watch's finish miss a target that its plan meets? The ticket for whole seconds doesn't
+  mention the cap, but rounding down can beat it: 195 m at a cap of 4:40 takes 54.6 s, and 54 is too
+  fast. The runner runs to the watch, so I kept rule 3, and such a time is always rounded up. If the
+  others can't give that back, the watch's finish is later than the plan's, and shows it.
 
 ## Rules that must always hold
 My limit for a kilometre is my cap. If I've given hill figures, my limit on a climb is its time at
-my cap multiplied by its effort, and my first plan is the one that I'm given before any split.
+my cap multiplied by its effort, and my first plan is the one that I'm given before any split. My
+watch has my plan in whole seconds. Rules 1 to 9 are about my plan, and 3 and 4 about my watch too.
 
 1. If I can still make my target, the kilometres that I have left add up to it, to the millisecond.
 2. If I can't, I'm given the fastest plan that my limits allow, and told exactly how late I'll be.
@@ -20,6 +24,11 @@ my cap multiplied by its effort, and my first plan is the one that I'm given bef
    allow. If its finish is too large to represent, I get no plan at any point of the race.
 9. With hill figures, if my furthest split is exactly on my first plan, I've lost no time, and I'm
    given the rest of that plan, to the millisecond.
+10. Each time on my watch is less than a second from that kilometre's time in my plan.
+11. The finish that my watch shows is the one that I get by running its times.
+12. My watch's times add up to my plan's, with the total's odd milliseconds dropped, or come as near
+    to that as rules 3 and 10 allow.
+13. Of two kilometres with the same length and climb, my watch never gives the earlier less time.
 
 ## Other rules
 - A short kilometre's time at the cap is rounded up, so rounding never breaks the cap.
@@ -33,6 +42,7 @@ my cap multiplied by its effort, and my first plan is the one that I'm given bef
 - A grade is cut toward the flat, so a descent of 1.25% counts as 1.2%.
 - A kilometre that the first plan held at its limit still gets its share of any spare time.
 - There's no slowest pace. A runner who is far ahead is given all of the spare time.
+- The demo judges "on target", and the time that can't be recovered, by the watch's finish.
 - The fake service grants only a GET to `coaching`, and responds to any path but a run's splits with
   404. Starting a run that it already has keeps that run's splits.
 - The fake refuses the ids and the credential headers that no real grant would send. It doesn't know

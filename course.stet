@@ -1,6 +1,7 @@
 // The units of a race, and what one kilometre of a course asks of a runner.
 
 pub type Millis = Int where it >= 0
+pub type Seconds = Int where it >= 0
 
 // Milliseconds for each 1,000 metres, so a smaller pace is a faster one.
 pub type Pace = Int where it >= 1

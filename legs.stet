@@ -75,17 +75,18 @@ pub spec fn is_rounded_at(level: Level, leg: Leg, time_ms: Int) -> Bool {
 }
 
 // Raises each time from its least toward its most, earliest first, until they add up to the budget.
-fn top_up(least: [i128], most: [i128], budget_ms: Millis) -> List<Millis> {
+// The times may be in any unit.
+pub fn top_up(least: [i128], most: [i128], budget: Millis) -> List<Millis> {
   proved require least.size == most.size and every i in 0..least.size { 0 <= least[i] <= most[i] }
-  proved require least.sum() <= budget_ms <= most.sum()
-  claim result.size == least.size and result.sum() == budget_ms
+  proved require least.sum() <= budget <= most.sum()
+  claim result.size == least.size and result.sum() == budget
   claim every i in 0..least.size { least[i] <= result[i] <= most[i] }
   claim is_earliest_first(result, least, most)
 
-  var times = List<Millis>(), spare = budget_ms - least.sum()
+  var times = List<Millis>(), spare = budget - least.sum()
   for at, time in least {
     invariant times.size == at and spare >= 0
-    invariant times.sum() + spare + least[at..].sum() == budget_ms
+    invariant times.sum() + spare + least[at..].sum() == budget
     invariant spare == 0 or times.sum() == most[..at].sum()
 
     extra = min(spare, most[at] - time)
@@ -97,7 +98,7 @@ fn top_up(least: [i128], most: [i128], budget_ms: Millis) -> List<Millis> {
 }
 
 // Whether a time is only raised once all those before it are at their most.
-spec fn is_earliest_first(times: [Millis], least: [i128], most: [i128]) -> Bool {
+pub spec fn is_earliest_first(times: [Millis], least: [i128], most: [i128]) -> Bool {
   times.size <= least.size == most.size and every j in 0..times.size {
     every i in 0..j { times[j] == least[j] or times[i] == most[i] }
   }

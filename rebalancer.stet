@@ -15,8 +15,10 @@ import ./effort { FirstPlan }
 import ./shares { are_no_longer, is_shared_by_grade, is_shared_from }
 import ./splits { furthest, is_furthest }
 import ./spread { Pacing }
+import ./watch { round_times }
 
 pub type Millis = course.Millis
+pub type Seconds = course.Seconds
 pub type Pace = course.Pace
 pub type Length = course.Length
 pub type Climb = course.Climb
@@ -25,6 +27,7 @@ pub type HillFigure = course.HillFigure
 pub type HillFigures = course.HillFigures
 pub type Split = splits.Split
 pub type SplitError = splits.SplitError
+pub type WatchPlan = watch.WatchPlan
 
 // The kilometres in the order that they're run.
 pub type Course = List<Kilometre> where it.size > 0
@@ -44,7 +47,7 @@ pub data Plan {
 }
 
 // Even the earliest finish, or with hill figures the first plan's, is more milliseconds than an Int
-// holds.
+// holds. From `whole_seconds`, it's the watch's finish.
 pub data FinishTooLate {}
 
 FinishTooLate is Shown {
@@ -158,6 +161,18 @@ pub fn rebalance(race: Race, recorded: [Split]) -> Plan fails SplitError | Finis
     finish_ms,
     shortfall_ms: max(finish_ms - race.target_ms, 0),
   }
+}
+
+// Rounds a plan's times to whole seconds, for a watch. The plan has to be one for this race.
+pub fn whole_seconds(race: Race, plan: Plan) -> WatchPlan fails FinishTooLate {
+  require plan.km_done + plan.times_ms.size == race.course.size
+  require every i, time_ms in plan.times_ms {
+    time_ms >= race.course[plan.km_done + i].limit_ms(race.cap, race.hills)
+  }
+
+  remaining = race.course[plan.km_done..]
+  round_times(remaining, plan.times_ms, plan.elapsed_ms, race.cap, race.hills)
+    else fail FinishTooLate {}
 }
 
 // When a runner who kept an even pace to the target would have finished this many kilometres.

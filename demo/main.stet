@@ -1,9 +1,9 @@
-// Prints a new plan for a runner who is partway through a hilly marathon. It takes the id of a run,
-// and calls the coaching service at COACH_URL.
+// Prints a new plan, in whole seconds, for a runner who is partway through a hilly marathon. It
+// takes the id of a run, and calls the coaching service at COACH_URL.
 
 import cli
 import grants
-import rebalancer { Climb, HillFigures, Kilometre, Millis, Plan, Race }
+import rebalancer { Climb, HillFigures, Kilometre, Millis, Plan, Race, Seconds }
 import settings
 import unicode
 import web
@@ -44,29 +44,31 @@ fn main() -> u8 {
 }
 
 fn report(race: Race, plan: Plan) -> Text {
+  watch = rebalancer.whole_seconds(race, plan)
   var rows: List<List<Text>> = [["km", "length", "climb", "time"]]
-  for i, time_ms in plan.times_ms {
+  for i, time_s in watch.times_s {
     km = race.course[plan.km_done + i]
-    rows.push(["{plan.km_done + i + 1}", "{km.length_m} m", "{km.climb_m} m", clock(time_ms)])
+    rows.push(["{plan.km_done + i + 1}", "{km.length_m} m", "{km.climb_m} m", whole_clock(time_s)])
   }
 
   standing = if plan.lost_ms < 0 { "ahead" } else { "behind" }
-  outcome = if plan.shortfall_ms > 0 {
-    "{clock(plan.shortfall_ms)} can't be recovered"
-  } else {
-    "on target"
-  }
+
+  // This isn't the plan's shortfall, since keeping whole seconds within the limits can cost more.
+  late_ms = watch.finish_ms - race.target_ms
+  outcome = if late_ms > 0 { "{clock(late_ms)} can't be recovered" } else { "on target" }
 
   """
     After km {plan.km_done}: {clock(plan.lost_ms.abs())} {standing}
     {unicode.format_table(rows, [:right, :right, :right, :right]).trim_end()}
-    Finish in {clock(plan.finish_ms)}: {outcome}
+    Finish in {clock(watch.finish_ms)}: {outcome}
     """
 }
 
-fn clock(ms: Millis) -> Text {
-  minutes = ms / 60_000
-  seconds = "{(ms / 1000 % 60).zero_pad(2)}.{(ms % 1000).zero_pad(3)}"
+fn clock(ms: Millis) -> Text { "{whole_clock(ms / 1000)}.{(ms % 1000).zero_pad(3)}" }
+
+fn whole_clock(time_s: Seconds) -> Text {
+  minutes = time_s / 60
+  seconds = (time_s % 60).zero_pad(2)
   if minutes < 60 { return "{minutes}:{seconds}" }
   "{minutes / 60}:{(minutes % 60).zero_pad(2)}:{seconds}"
 }

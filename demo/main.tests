@@ -6,10 +6,10 @@ test "the report has a row for each kilometre that's left" {
   grants.Site.record("ann", km: 40, elapsed_ms: 11_950_000)
   expect report(marathon, rebalancer.fetch_plan(marathon, "ann")) == """
     After km 40: 0:00.830 ahead
-    km  length  climb      time
-    41  1000 m   -4 m  4:55.151
-    42  1000 m    0 m  4:56.945
-    43   195 m    0 m  0:57.904
+    km  length  climb  time
+    41  1000 m   -4 m  4:55
+    42  1000 m    0 m  4:57
+    43   195 m    0 m  0:58
     Finish in 3:30:00.000: on target
     """
 }
@@ -17,7 +17,16 @@ test "the report has a row for each kilometre that's left" {
 test "the report says what can't be recovered" {
   grants.Site.record("ann", km: 42, elapsed_ms: 12_610_000)
   text = report(marathon, rebalancer.fetch_plan(marathon, "ann"))
-  expect text.ends_with("Finish in 3:31:04.600: 1:04.600 can't be recovered")
+  expect text.ends_with("Finish in 3:31:05.000: 1:05.000 can't be recovered")
+}
+
+test "the report isn't on target if only the plan's milliseconds would be" {
+  grants.Site.record("ann", km: 42, elapsed_ms: 12_545_300)
+  plan = rebalancer.fetch_plan(marathon, "ann")
+  expect plan.times_ms == [54_700] and plan.shortfall_ms == 0
+
+  text = report(marathon, plan)
+  expect text.ends_with("0:55\nFinish in 3:30:00.300: 0:00.300 can't be recovered")
 }
 
 test "the report says when the runner is ahead" {
@@ -51,7 +60,7 @@ test "the demo replans the sample run over HTTP" with scenarios {
     lines = ran.stdout.lines()
     expect ran.exit_code == 0 and lines.size == 25
     expect lines[0] == "After km 21: 2:52.453 behind"
-    expect lines[24] == "Finish in 3:30:00.000: on target"
+    expect lines[24] == "Finish in 3:29:59.910: on target"
   })
 }
 

@@ -6,9 +6,12 @@ part proofs/climbs, proofs/first_plan, proofs/limits
 // rebalancer.stet doesn't import this file, so its own line doesn't cover these claims.
 must be proved
 
-import ./rebalancer { HillFigures, Kilometre, Millis, Pace, Plan, Race, Split, rebalance }
+import ./rebalancer {
+  HillFigures, Kilometre, Millis, Pace, Plan, Race, Seconds, Split, rebalance, whole_seconds,
+}
 import ./course { climbs_are_never_faster, is_within_limit }
 import ./effort { FirstPlan }
+import ./seconds { fewest_times_s }
 import ./shares { fair_pace_ns, has_its_share, has_its_share_from, is_shared_by_effort }
 
 // Nobody is told that time is lost for good if some other way of running the rest, within their
@@ -130,6 +133,61 @@ pub proof fn never_ignores_a_hill(race: Race, recorded: [Split], harder: Size, e
       hills_count(race, plan, harder, easier)
     }
   }
+}
+
+// Nobody's watch strays a second from their plan, asks them to beat their cap or their limit on a
+// climb, or shows a finish that its times don't lead to.
+pub proof fn never_misleads_on_a_watch(race: Race, recorded: [Split]) {
+  claim if rebalance(race, recorded) returns plan and whole_seconds(race, plan) returns watch {
+    is_legal_on_a_watch(race, plan, watch.times_s)
+      and watch.finish_ms == plan.elapsed_ms + 1000 * watch.times_s.sum()
+  }
+
+  if rebalance(race, recorded) returns plan and whole_seconds(race, plan) returns watch {
+    prove every i, time_s in watch.times_s {
+      is_sustainable(race, race.course[plan.km_done + i], 1000 * time_s)
+    } by {
+      is_the_limit(race, race.course[plan.km_done + i], 1000 * time_s)
+    }
+  }
+}
+
+// Nobody's watch finishes a second ahead of their plan. It's only behind if every other choice of
+// whole seconds, within their limits, would be as far behind.
+pub proof fn never_drifts_on_a_watch(race: Race, recorded: [Split], other_s: [Seconds]) {
+  claim if rebalance(race, recorded) returns plan and whole_seconds(race, plan) returns watch {
+    watch.finish_ms > plan.finish_ms - 1000
+      and if is_legal_on_a_watch(race, plan, other_s) {
+        watch.finish_ms <= max(plan.finish_ms, plan.elapsed_ms + 1000 * other_s.sum())
+      }
+  }
+
+  if rebalance(race, recorded) returns plan and is_legal_on_a_watch(race, plan, other_s) {
+    no_watch_has_fewer(race, plan, other_s)
+  }
+}
+
+// Of two kilometres of equal length, nobody's watch gives fewer seconds to the one with more climb,
+// or to the earlier if their climbs are equal.
+pub proof fn never_rushes_a_climb_on_a_watch(race: Race, recorded: [Split], a: Size, b: Size) {
+  claim if rebalance(race, recorded) returns plan
+      and whole_seconds(race, plan) returns watch
+      and a < plan.times_ms.size
+      and b < plan.times_ms.size {
+    km = race.course[plan.km_done + a]
+    other = race.course[plan.km_done + b]
+    if km.length_m == other.length_m and (km.climb_m > other.climb_m or (km == other and a < b)) {
+      watch.times_s[a] >= watch.times_s[b]
+    }
+  }
+}
+
+spec fn is_legal_on_a_watch(race: Race, plan: Plan, times_s: [Seconds]) -> Bool {
+  times_s.size == plan.times_ms.size == race.course.size - plan.km_done
+    and every i, time_s in times_s {
+      -1000 < 1000 * time_s - plan.times_ms[i] < 1000
+        and is_sustainable(race, race.course[plan.km_done + i], 1000 * time_s)
+    }
 }
 
 // Whether these are whole kilometres, and go uphill and flat, flat and downhill, or up and down.

@@ -12,6 +12,7 @@ import ./course {
   climbs_are_never_faster, distance_m, is_within_cap, is_within_limit, ties_go_to_the_earlier,
 }
 import ./effort { FirstPlan }
+import ./seconds { is_rounded_fairly, nearest_total_s }
 import ./shares { are_no_longer, is_shared_by_grade, is_shared_from }
 import ./splits { furthest, is_furthest }
 import ./spread { Pacing }
@@ -121,6 +122,7 @@ pub fn rebalance(race: Race, recorded: [Split]) -> Plan fails SplitError | Finis
   }
 
   claim if succeeds { result.follows_the_rules(race) }
+  claim if succeeds { result.is_for(race) }  // So `whole_seconds` accepts it.
   claim if succeeds and race.hills is none { result.reports_lost_time(race) }
   claim if succeeds and race.hills is none { result.shares_time_by_grade(race) }
   claim if succeeds and race.hills is some(hills) {
@@ -165,14 +167,33 @@ pub fn rebalance(race: Race, recorded: [Split]) -> Plan fails SplitError | Finis
 
 // Rounds a plan's times to whole seconds, for a watch. The plan has to be one for this race.
 pub fn whole_seconds(race: Race, plan: Plan) -> WatchPlan fails FinishTooLate {
-  require plan.km_done + plan.times_ms.size == race.course.size
-  require every i, time_ms in plan.times_ms {
-    time_ms >= race.course[plan.km_done + i].limit_ms(race.cap, race.hills)
+  require plan.is_for(race)
+  spec kilometres = race.course[plan.km_done..]
+  spec total_s = nearest_total_s(kilometres, plan.times_ms, race.cap, race.hills)
+  claim succeeds == (plan.elapsed_ms + 1000 * total_s <= Int.max_value())
+  claim if succeeds {
+    result.times_s.sum() == total_s
+      and result.finish_ms == plan.elapsed_ms + 1000 * result.times_s.sum()
+      and is_rounded_fairly(kilometres, plan.times_ms, result.times_s, race.cap, race.hills)
   }
+
+  claim never panics
+  claim terminates
 
   remaining = race.course[plan.km_done..]
   round_times(remaining, plan.times_ms, plan.elapsed_ms, race.cap, race.hills)
     else fail FinishTooLate {}
+}
+
+// Whether there's a time for each kilometre that's left of this race, and none beats its limit.
+fn Plan.is_for(self, race: Race) -> Bool {
+  if @km_done + @times_ms.size != race.course.size { return false }
+
+  for i, km in race.course[@km_done..] {
+    if @times_ms[i] < km.limit_ms(race.cap, race.hills) { return false }
+  }
+
+  true
 }
 
 // When a runner who kept an even pace to the target would have finished this many kilometres.

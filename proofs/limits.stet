@@ -13,3 +13,14 @@ proof fn limits_are_the_fastest(race: Race, km_done: Size, times_ms: [Millis]) {
 
   prove every i, km in race.course[km_done..] { times_ms[i] >= km.limit_ms(race.cap, race.hills) }
 }
+
+proof fn no_watch_has_fewer(race: Race, plan: Plan, times_s: [Seconds]) {
+  require is_legal_on_a_watch(race, plan, times_s)
+
+  spec fewest = fewest_times_s(race.course[plan.km_done..], plan.times_ms, race.cap, race.hills)
+  claim times_s.sum() >= fewest.sum()
+
+  prove every i, time_s in times_s { time_s >= fewest[i] } by {
+    is_the_limit(race, race.course[plan.km_done + i], 1000 * time_s)
+  }
+}

@@ -1,9 +1,7 @@
 // README.md's "Whole seconds for a watch", as rules for claims. They use none of watch.stet's
 // figures or helpers, so that a slip there can't change the rules too.
 
-import ./course {
-  HillFigures, Kilometre, Millis, Pace, Seconds, climbs_are_never_faster, ties_go_to_the_earlier,
-}
+import ./course { HillFigures, Kilometre, Millis, Pace, Seconds }
 
 // The planned total with its odd milliseconds dropped, or the least that the limits allow if that's
 // more.
@@ -30,7 +28,7 @@ pub spec fn fewest_times_s(
   range_list(0, kilometres.size).map(i => fewest_s(kilometres[i], times_ms[i], cap, hills))
 }
 
-pub spec fn fewest_s(km: Kilometre, time_ms: Int, cap: Pace, hills: HillFigures?) -> Int {
+spec fn fewest_s(km: Kilometre, time_ms: Int, cap: Pace, hills: HillFigures?) -> Int {
   max(time_ms / 1000, (km.limit_ms(cap, hills) + 999) / 1000)
 }
 
@@ -51,7 +49,7 @@ pub spec fn is_rounded_fairly(
 
 // Whether no time is rounded down while one with fewer odd milliseconds is rounded up, unless that
 // one's limit needs it.
-pub spec fn prefers_odd_ms(
+spec fn prefers_odd_ms(
   kilometres: [Kilometre],
   times_ms: [Millis],
   times_s: [Seconds],
@@ -70,11 +68,7 @@ pub spec fn prefers_odd_ms(
 
 // Whether, of two kilometres of equal length, the one with more climb, or the earlier of two with
 // the same, has as many seconds if it had as many milliseconds.
-pub spec fn keeps_the_order(
-  kilometres: [Kilometre],
-  times_ms: [Millis],
-  times_s: [Seconds],
-) -> Bool {
+spec fn keeps_the_order(kilometres: [Kilometre], times_ms: [Millis], times_s: [Seconds]) -> Bool {
   times_s.size == times_ms.size == kilometres.size and every i, a in kilometres {
     every j, b in kilometres {
       if a.length_m == b.length_m

@@ -7,15 +7,10 @@ part proofs/watch
 
 must not panic
 
-import ./course {
-  HillFigures, Kilometre, Millis, Pace, Seconds, climbs_are_never_faster, is_within_limit,
-  ties_go_to_the_earlier,
-}
+import ./course { HillFigures, Kilometre, Millis, Pace, Seconds }
 import ./effort { steeper_is_harder }
 import ./legs { top_up }
-import ./seconds {
-  fewest_s, fewest_times_s, is_rounded_fairly, keeps_the_order, nearest_total_s, prefers_odd_ms,
-}
+import ./seconds { fewest_times_s, is_rounded_fairly, nearest_total_s }
 
 pub data WatchPlan {
   times_s: List<Seconds>,  // `times_s[i]` is the plan's `times_ms[i]`, rounded down or up.

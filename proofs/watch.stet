@@ -29,10 +29,6 @@ proof fn totals_are_in_reach(
   claim total_at(priority_limit, roundings) <= total_at(0, roundings)
   claim times_ms.sum() <= 1000 * total_at(0, roundings)
 
-  prove every i, km in kilometres {
-    roundings[i].least_s == fewest_s(km, times_ms[i], cap, hills)
-  }
-
   prove every i, rounding in roundings { times_ms[i] <= 1000 * rounding.seconds_at(0) }
 }
 
@@ -48,10 +44,6 @@ proof fn rounds_by_the_rules(
   require is_by_priority(roundings, times_s)
   claim is_rounded_fairly(kilometres, times_ms, times_s, cap, hills)
 
-  prove every i, km in kilometres {
-    roundings[i].least_s == fewest_s(km, times_ms[i], cap, hills)
-  }
-
   // If a flatter kilometre has to be rounded up, so does a hillier one in the same second.
   prove every a in kilometres {
     every b in kilometres {
@@ -62,7 +54,4 @@ proof fn rounds_by_the_rules(
   } by {
     if hills is some(figures) { steeper_is_harder(a, b, cap, figures) }
   }
-
-  prove prefers_odd_ms(kilometres, times_ms, times_s, cap, hills)
-  prove keeps_the_order(kilometres, times_ms, times_s)
 }

@@ -3,7 +3,7 @@ A Stet package for a watch companion or a coaching dashboard. It fetches a runne
 spreads the time that they've lost over the kilometres still to run. Climbs get a smaller share and
 descents a larger one, no kilometre is faster than the runner's cap, and any time that can't be
 recovered is reported. Given a runner's hill figures, it plans an even effort and not an even pace.
-All times are whole milliseconds.
+All times are whole milliseconds, and a plan can also be had in whole seconds, for a watch.
 
 ## Using it
 Add it with `stet add DIR running/rebalancer`, and put this line below its entry in package.stet:
@@ -40,6 +40,7 @@ If your program has limits, they need `may connect to $COACH_URL with COACH_TOKE
 | `fetch_plan(race, run_id)` | Fetches the splits, and returns a `Plan`. |
 | `fetch_splits(run_id)` | Only fetches them. |
 | `rebalance(race, splits)` | Plans from splits that you already have, with no network. |
+| `whole_seconds(race, plan)` | Rounds either kind of plan for a watch, with no network. |
 
 A fetch makes one try. For retries or another timeout, pass a `grants.SiteClient` as the last
 argument, and allow the extra calls with the rule's `max_calls`. The grant above is used up by one
@@ -62,7 +63,7 @@ panics, so check outside data with `Course.of`, `Length.of`, `Climb.of`, `Millis
 |-|-|
 | `error.Error` | The call failed, or its reply was malformed. An unknown run's `cause` is `:missing`. |
 | `SplitError` | The furthest split is past the course's end, another split contradicts it, or it says that a kilometre ended at 0 ms. |
-| `FinishTooLate` | The finish doesn't fit in an Int, or with hill figures the first plan's doesn't. A `SplitError` comes first. |
+| `FinishTooLate` | The finish doesn't fit in an Int, or with hill figures the first plan's doesn't. A `SplitError` comes first. From `whole_seconds`, the watch's finish doesn't fit. |
 
 ## The coaching service
 The package calls the service named `coaching` with `GET /runs/{run_id}/splits`, and expects:
@@ -131,6 +132,36 @@ With any figures, even 0 and 0:
   and the time that's left is shared as "How time is shared" says. What a limit keeps one kilometre
   from making up goes to the others, even if a climb then makes up more than a descent.
 
+## Whole seconds for a watch
+`whole_seconds` takes a race and a plan for it, fetched or not, and returns a `WatchPlan`. That has
+`times_s`, with a time for each remaining kilometre, and `finish_ms`, which is the elapsed time plus
+those seconds. A finished race has no times, and its real finish.
+
+```stet
+test "a watch gets the plan in whole seconds" {
+  plan = rebalancer.rebalance(race, [rebalancer.Split { km: 1, elapsed_ms: 331_000 }])
+  expect plan.times_ms == [291_733, 289_667, 287_600]
+
+  // Rounding each to the nearest second would finish a second late.
+  watch = rebalancer.whole_seconds(race, plan)
+  expect watch.times_s == [292, 290, 287] and watch.finish_ms == 1_200_000
+}
+```
+
+- Each time is the plan's, rounded down or up. One that's already whole stays as it is.
+- Together they aim at the plan's remaining total with its odd milliseconds dropped, since a race
+  rounds a finish up.
+- A time that would beat the cap or a climb's limit if it were rounded down is always rounded up.
+- Any seconds that the total still needs go to the times with the most odd milliseconds. Of equal
+  ones, they go to those with more climb, and then to the earlier.
+
+If the limits round up too many times, the total passes its aim. The watch's finish can then be
+later than the plan's, and miss a target that the plan meets, so compare it with the target rather
+than showing the plan's `shortfall_ms` beside it.
+
+Pass the race that the plan was made for. It panics if the plan has the wrong number of kilometres
+for that race, or beats its limits.
+
 ## Limits
 - Without hill figures, a runner who is on plan is given the same pace uphill and down.
 - After the last kilometre, the plan is empty and its finish is the real one. An early finish has no
@@ -144,8 +175,8 @@ With any figures, even 0 and 0:
 - A run's id may have a slash, which is sent as `%2F`. See the warning under "The coaching service".
 
 ## The demo
-demo/main.stet replans a hilly marathon from halfway, with hill figures of 30 up and 15 down. Any
-static file server can be its service:
+demo/main.stet replans a hilly marathon from halfway, with hill figures of 30 up and 15 down. It
+prints whole seconds, and the finish that they lead to. Any static file server can be its service:
 
     python3 -m http.server 8000 --bind 127.0.0.1 -d demo/service &
     stet build demo/main.stet -o tmp/demo
@@ -180,6 +211,19 @@ With hill figures:
   of that plan, to the millisecond.
 - No plan makes one kilometre faster than in the first plan and another slower.
 
+For the whole seconds of any of those plans:
+- There's a time for each remaining kilometre, and it's less than a second from the plan's.
+- The finish is the elapsed time plus those seconds.
+- No kilometre is faster than the cap, or than its limit.
+- Of two kilometres of equal length, the one with more climb never has fewer seconds. If their
+  climbs are equal too, the earlier never has fewer.
+- The times add up to the plan's total with its odd milliseconds dropped, or to the least that any
+  rounding within the limits could, if that's more.
+- No time is rounded down while one with fewer odd milliseconds is rounded up, unless that one's
+  limit needs it.
+- `whole_seconds` accepts the plan with its own race. It always ends, doesn't panic unless memory
+  runs out, and fails only if its finish doesn't fit in an Int.
+
 `rebalance` starts from the furthest split that it's given. It always ends, and doesn't panic unless
 memory runs out. It fails only for the reasons above, and a `SplitError` names splits that really
 have that fault.
@@ -195,6 +239,8 @@ The proofs start from the decoded reply. These are only tested:
   marathon's new plan isn't given a different one
 - that a failure reaches you unchanged from `fetch_splits` or `fetch_plan`
 - that plans without hill figures give each odd millisecond where earlier versions did
+- which of two times with equal odd milliseconds is rounded up, if their lengths or their whole
+  seconds differ
 - the wording of errors, the fake and the demo
 
 The ranges of `Course`, `Length`, `Climb`, `Millis`, `Pace` and `HillFigure` are checked at run

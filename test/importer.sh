@@ -21,7 +21,7 @@ grep '^ *may use ' "$package/README.md" | sed 's/^ */  /' >> package.stet
 
 mkdir src
 example 1 > src/main.stet
-{ example 2; echo; example 3; } > src/main.tests
+{ example 2; echo; example 3; echo; example 4; } > src/main.tests
 
 stet test > report 2>&1 || { cat report; exit 1; }
-grep '2 tests passed' report
+grep '3 tests passed' report

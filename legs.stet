@@ -98,7 +98,7 @@ pub fn top_up(least: [i128], most: [i128], budget: Millis) -> List<Millis> {
 }
 
 // Whether a time is only raised once all those before it are at their most.
-pub spec fn is_earliest_first(times: [Millis], least: [i128], most: [i128]) -> Bool {
+spec fn is_earliest_first(times: [Millis], least: [i128], most: [i128]) -> Bool {
   times.size <= least.size == most.size and every j in 0..times.size {
     every i in 0..j { times[j] == least[j] or times[i] == most[i] }
   }

@@ -1,6 +1,7 @@
 #!/bin/sh
 # SPEC.md requires every claim to be proved, so `stet prove` has to refuse one that's left to tests.
 # `must be proved` only covers what its file imports, so this tries each file that has a claim.
+# It takes over a minute with no proofs cached, so run it by hand, from the project's top.
 set -eu
 
 copy=$(mktemp -d)

@@ -183,61 +183,61 @@ prints whole seconds, and the finish that they lead to. Any static file server c
     COACH_URL=http://127.0.0.1:8000 tmp/demo ann
 
 ## What's proved
-For every plan that `rebalance` or `fetch_plan` returns, with hill figures or without them (when
-every kilometre's limit is the cap):
+A kilometre's limit is the cap, or on a climb with hill figures, the slower limit that "Planning by
+effort" gives.
+
+For every plan that `rebalance` or `fetch_plan` returns:
+- It starts from the furthest split.
 - If any kilometres remain, their times add up to the target minus the elapsed time, or to the
   fastest total that the limits allow if that's longer.
 - The shortfall is exact, and no other plan within the limits would recover any of it.
-- No kilometre is faster than the cap, or than its limit.
+- No kilometre is faster than its limit.
 - Of two kilometres of equal length, the one with more climb is never the faster. If their climbs
   are equal too, the earlier has the same time or a millisecond more.
-- Time is shared as "How time is shared" says, starting from an even pace or from the first plan.
-  One rate of making up time, or of giving it back, fits every kilometre: each is within a
-  millisecond of what its share comes to at that rate, rounded down, or is at its limit if that
-  would be too fast.
-- Hills are never ignored. If the runner has lost at least a second for each kilometre that's left,
-  then among those of 1,000 m a climb is slower than the flat, and both are slower than a descent,
-  unless the two that are compared are both at the cap.
+- Lost or spare time is shared by length and grade, as "How time is shared" says. Apart from
+  rounding to milliseconds, each kilometre gets its share, or is held at its limit.
+- If the runner has lost at least a second for each kilometre that's left, the hills show in the
+  plan. Of two full kilometres, a climb is slower than a flat one or a descent, and a flat one is
+  slower than a descent, unless both are at the cap.
 
 Without hill figures, `lost_ms` is the time behind an even pace over the metres that were run,
-rounded up. It's positive exactly when an even pace from here would miss the target.
+rounded up. It's positive exactly when running the rest at that pace would miss the target.
 
 With hill figures:
-- One pace for the flat fits the whole first plan: each kilometre is within a millisecond of its
-  length times its effort at that pace, rounded down, or is at its limit if that would be too fast.
-- `lost_ms` is the elapsed time minus the first plan's times so far. It's exactly how much later
-  than the first plan's finish the runner would be, if they ran the rest of that plan.
+- The first plan shares the target by length times effort. Apart from rounding to milliseconds, each
+  kilometre gets its share, or is held at its limit.
+- `lost_ms` is the elapsed time minus the first plan's times so far. A runner who ran the rest of
+  that plan would finish exactly that much later than it does.
 - A runner whose furthest split is exactly on the first plan has lost no time, and is given the rest
   of that plan, to the millisecond.
 - No plan makes one kilometre faster than in the first plan and another slower.
 
-For the whole seconds of any of those plans:
+When `whole_seconds` is given one of those plans, with the race that it was made for:
 - There's a time for each remaining kilometre, and it's less than a second from the plan's.
 - The finish is the elapsed time plus those seconds.
-- No kilometre is faster than the cap, or than its limit.
+- No kilometre is faster than its limit.
 - Of two kilometres of equal length, the one with more climb never has fewer seconds. If their
   climbs are equal too, the earlier never has fewer.
-- The times add up to the plan's total with its odd milliseconds dropped, or to the least that any
-  rounding within the limits could, if that's more.
-- No time is rounded down while one with fewer odd milliseconds is rounded up, unless that one's
-  limit needs it.
-- `whole_seconds` accepts the plan with its own race. It always ends, doesn't panic unless memory
-  runs out, and fails only if its finish doesn't fit in an Int.
+- The times add up to the plan's total with its odd milliseconds dropped, unless the limits round up
+  too many of them. Then they add up to as little as any rounding within the limits could, and the
+  watch may miss a target that the plan meets.
+- Apart from those that a limit rounds up, the times that are rounded up are the ones with the most
+  odd milliseconds.
 
-`rebalance` starts from the furthest split that it's given. It always ends, and doesn't panic unless
-memory runs out. It fails only for the reasons above, and a `SplitError` names splits that really
-have that fault.
+`rebalance` and `whole_seconds`, used that way, always end, and don't panic unless memory runs out.
+They fail only as the table of failures under "Using it" says, and a `SplitError` names splits that
+really have that fault.
 
-`fetch_plan` calls `fetch_splits` once, for the run that it was asked about, and returns what
-`rebalance` makes of all the splits in the reply. It fails exactly when one of those two does.
-`fetch_splits` asks your client once, and returns all the splits of any reply that was decoded. This
-assumes that your `grants.Site` doesn't itself call back into the package.
+`fetch_splits` returns all the splits in the reply that your client decoded. `fetch_plan` returns
+what `rebalance` makes of them, and fails exactly when one of those two does. This assumes that your
+`grants.Site` doesn't itself call back into the package.
 
 The proofs start from the decoded reply. These are only tested:
-- the request's path and method, its retries and timeout, and reading the reply's JSON
-- that shares are close to those of a plain model with no rounding, and that a runner who follows a
-  marathon's new plan isn't given a different one
+- that a fetch sends one GET, for the right run, and no other request
+- a fetch's retries and timeout, and reading the reply's JSON
 - that a failure reaches you unchanged from `fetch_splits` or `fetch_plan`
+- how close the shares are to those of a plain model with no rounding
+- that a runner who follows a marathon's new plan, to the millisecond, isn't given a different one
 - that plans without hill figures give each odd millisecond where earlier versions did
 - which of two times with equal odd milliseconds is rounded up, if their lengths or their whole
   seconds differ

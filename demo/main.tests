@@ -14,10 +14,24 @@ test "the report has a row for each kilometre that's left" {
     """
 }
 
-test "the report says what can't be recovered" {
-  grants.Site.record("ann", km: 42, elapsed_ms: 12_610_000)
-  text = report(marathon, rebalancer.fetch_plan(marathon, "ann"))
-  expect text.ends_with("Finish in 3:31:05.000: 1:05.000 can't be recovered")
+fn last_line(text: Str) -> Str {
+  text.cut_last('\n').1 else panic("a report has several lines")
+}
+
+fn finish_after(km: Size, elapsed_ms: Millis) -> Text {
+  grants.Site.record("ann", km, elapsed_ms)
+  last_line(report(marathon, rebalancer.fetch_plan(marathon, "ann")))
+}
+
+test "a runner who can still make the target isn't told that time can't be recovered" {
+  expect finish_after(21, 6_540_000) == "Finish in 3:30:02.000: whole seconds add 0:02.000"
+}
+
+test "the report gives the shortfall, and then what whole seconds add" {
+  expect finish_after(21, 7_000_000)
+    == "Finish in 3:37:34.000: 7:29.680 can't be recovered, and whole seconds add 0:04.320"
+  expect finish_after(42, 12_610_000)
+    == "Finish in 3:31:05.000: 1:04.600 can't be recovered, and whole seconds add 0:00.400"
 }
 
 test "the report isn't on target if only the plan's milliseconds would be" {
@@ -26,7 +40,11 @@ test "the report isn't on target if only the plan's milliseconds would be" {
   expect plan.times_ms == [54_700] and plan.shortfall_ms == 0
 
   text = report(marathon, plan)
-  expect text.ends_with("0:55\nFinish in 3:30:00.300: 0:00.300 can't be recovered")
+  expect text.ends_with("0:55\nFinish in 3:30:00.300: whole seconds add 0:00.300")
+}
+
+test "whole seconds add nothing to a race that's over" {
+  expect finish_after(43, 12_660_000) == "Finish in 3:31:00.000: 1:00.000 can't be recovered"
 }
 
 test "the report says when the runner is ahead" {

@@ -47,6 +47,50 @@ test "whole seconds add nothing to a race that's over" {
   expect finish_after(43, 12_660_000) == "Finish in 3:31:00.000: 1:00.000 can't be recovered"
 }
 
+// Reads a time such as 7:29.680 or 3:30:00.000.
+fn ms_in(time: Str) -> Int {
+  [whole, odd_ms] = time.split('.').list() else panic("a time has milliseconds")
+  var time_s = 0
+  for figure in whole.split(':') { time_s = time_s * 60 + number_in(figure) }
+  time_s * 1000 + number_in(odd_ms)
+}
+
+fn number_in(digits: Str) -> Int { digits.to_int() else panic("a time is made of numbers") }
+
+// Reads the last line as a runner would, and holds it to the plan and the watch.
+fn expect_a_true_finish(race: Race, plan: Plan) {
+  line = last_line(report(race, plan)).trim_prefix("Finish in ")
+  [finish, outcome] = line.split_text(": ").list() else panic("a finish has an outcome")
+  expect ms_in(finish) == rebalancer.whole_seconds(race, plan).finish_ms
+
+  parts = outcome.split_text(", and ").list()
+  gone_ms = parts.filter_map(part => part.strip_suffix(" can't be recovered")).map(ms_in)
+  added_ms = parts.filter_map(part => part.strip_prefix("whole seconds add ")).map(ms_in)
+  expect gone_ms.sum() == plan.shortfall_ms
+
+  late_ms = max(ms_in(finish) - race.target_ms, 0)
+  expect (outcome == "on target") == (late_ms == 0)
+  expect gone_ms.sum() + added_ms.sum() == late_ms
+  expect not gone_ms.has(0) and not added_ms.has(0)
+}
+
+type SpareMs = Int where -10_000 <= it <= 10_000
+
+// A target that's close to the earliest finish gives all four outcomes.
+test "in any race, only the shortfall can't be recovered, and the times told add up" (
+  remaining: [Kilometre],
+  hills: HillFigures?,
+  cap: u32,
+  elapsed_ms: u32,
+  spare_ms: SpareMs,
+) {
+  rushed = Race { course: [Kilometre {}] + remaining, target_ms: 0, cap: Int(cap) + 1, hills }
+  splits = [rebalancer.Split { km: 1, elapsed_ms: Int(elapsed_ms) + 1 }]
+  earliest_finish_ms = rebalancer.rebalance(rushed, splits).finish_ms
+  race = Race { ..rushed, target_ms: max(earliest_finish_ms + spare_ms, 0) }
+  expect_a_true_finish(race, rebalancer.rebalance(race, splits))
+}
+
 test "the report says when the runner is ahead" {
   grants.Site.record("ann", km: 40, elapsed_ms: 11_900_000)
   text = report(marathon, rebalancer.fetch_plan(marathon, "ann"))

@@ -29,6 +29,9 @@ watch has my plan in whole seconds. Rules 1 to 9 are about my plan, and 3 and 4 
 12. My watch's times add up to my plan's, with the total's odd milliseconds dropped, or come as near
     to that as rules 3 and 10 allow.
 13. Of two kilometres with the same length and climb, my watch never gives the earlier less time.
+14. The time that I'm told can't be recovered is exactly my plan's shortfall.
+15. If my watch's finish is late, I'm never told that I'm on target, and the times that I'm told add
+    up to exactly how late it is.
 
 ## Other rules
 - A short kilometre's time at the cap is rounded up, so rounding never breaks the cap.
@@ -42,7 +45,6 @@ watch has my plan in whole seconds. Rules 1 to 9 are about my plan, and 3 and 4 
 - A grade is cut toward the flat, so a descent of 1.25% counts as 1.2%.
 - A kilometre that the first plan held at its limit still gets its share of any spare time.
 - There's no slowest pace. A runner who is far ahead is given all of the spare time.
-- The demo judges "on target", and the time that can't be recovered, by the watch's finish.
 - The fake service grants only a GET to `coaching`, and responds to any path but a run's splits with
   404. Starting a run that it already has keeps that run's splits.
 - The fake refuses the ids and the credential headers that no real grant would send. It doesn't know

@@ -156,8 +156,12 @@ test "a watch gets the plan in whole seconds" {
   ones, they go to those with more climb, and then to the earlier.
 
 If the limits round up too many times, the total passes its aim. The watch's finish can then be
-later than the plan's, and miss a target that the plan meets, so compare it with the target rather
-than showing the plan's `shortfall_ms` beside it.
+later than the plan's, and miss a target that the plan meets. So only say that a runner is on target
+if the watch's finish meets it. If it doesn't, report whichever of these two parts isn't zero.
+Together they're exactly how late the watch is.
+- `plan.shortfall_ms` is the time that can't be recovered.
+- `watch.finish_ms - plan.finish_ms` is what whole seconds add. Don't call it lost, since a runner
+  who asks again after each kilometre may still get it back.
 
 Pass the race that the plan was made for. It panics if the plan has the wrong number of kilometres
 for that race, or beats its limits.
@@ -176,7 +180,12 @@ for that race, or beats its limits.
 
 ## The demo
 demo/main.stet replans a hilly marathon from halfway, with hill figures of 30 up and 15 down. It
-prints whole seconds, and the finish that they lead to. Any static file server can be its service:
+prints whole seconds, and the finish that they lead to. That's `on target`, or else it's late by one
+or both of the two parts that "Whole seconds for a watch" gives:
+
+    Finish in 3:37:34.000: 7:29.680 can't be recovered, and whole seconds add 0:04.320
+
+Any static file server can be its service:
 
     python3 -m http.server 8000 --bind 127.0.0.1 -d demo/service &
     stet build demo/main.stet -o tmp/demo

@@ -3,7 +3,7 @@
 
 import cli
 import grants
-import rebalancer { Climb, HillFigures, Kilometre, Millis, Plan, Race, Seconds }
+import rebalancer { Climb, HillFigures, Kilometre, Millis, Plan, Race, Seconds, WatchPlan }
 import settings
 import unicode
 import web
@@ -53,15 +53,24 @@ fn report(race: Race, plan: Plan) -> Text {
 
   standing = if plan.lost_ms < 0 { "ahead" } else { "behind" }
 
-  // This isn't the plan's shortfall, since keeping whole seconds within the limits can cost more.
-  late_ms = watch.finish_ms - race.target_ms
-  outcome = if late_ms > 0 { "{clock(late_ms)} can't be recovered" } else { "on target" }
-
   """
     After km {plan.km_done}: {clock(plan.lost_ms.abs())} {standing}
     {unicode.format_table(rows, [:right, :right, :right, :right]).trim_end()}
-    Finish in {clock(watch.finish_ms)}: {outcome}
+    Finish in {clock(watch.finish_ms)}: {outcome(race, plan, watch)}
     """
+}
+
+// What whole seconds add is kept apart from the shortfall, since a later plan may win it back.
+fn outcome(race: Race, plan: Plan, watch: WatchPlan) -> Text {
+  if watch.finish_ms <= race.target_ms { return "on target" }
+
+  var parts = List<Text>()
+  if plan.shortfall_ms > 0 { parts.push("{clock(plan.shortfall_ms)} can't be recovered") }
+
+  added_ms = watch.finish_ms - plan.finish_ms
+  if added_ms > 0 { parts.push("whole seconds add {clock(added_ms)}") }
+
+  parts.join(", and ")
 }
 
 fn clock(ms: Millis) -> Text { "{whole_clock(ms / 1000)}.{(ms % 1000).zero_pad(3)}" }

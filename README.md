@@ -230,6 +230,8 @@ When `whole_seconds` is given one of those plans, with the race that it was made
 - The times add up to the plan's total with its odd milliseconds dropped, unless the limits round up
   too many of them. Then they add up to as little as any rounding within the limits could, and the
   watch may miss a target that the plan meets.
+- If the plan has a shortfall, the watch misses the target too. A late watch never finishes before
+  its plan, and is late by exactly the shortfall plus what whole seconds add.
 - Apart from those that a limit rounds up, the times that are rounded up are the ones with the most
   odd milliseconds.
 
@@ -250,7 +252,7 @@ The proofs start from the decoded reply. These are only tested:
 - that plans without hill figures give each odd millisecond where earlier versions did
 - which of two times with equal odd milliseconds is rounded up, if their lengths or their whole
   seconds differ
-- the wording of errors, the fake and the demo
+- the wording of errors, the fake, and the demo, including the times in its last line
 
 The ranges of `Course`, `Length`, `Climb`, `Millis`, `Pace` and `HillFigure` are checked at run
 time, where your code makes such a value.

@@ -167,6 +167,19 @@ pub proof fn never_drifts_on_a_watch(race: Race, recorded: [Split], other_s: [Se
   }
 }
 
+// Nobody's watch meets a target that's out of reach. If it's late, the shortfall and what whole
+// seconds add are all of that time, and neither takes anything back from the other.
+pub proof fn never_hides_lateness_on_a_watch(race: Race, recorded: [Split]) {
+  claim if rebalance(race, recorded) returns plan and whole_seconds(race, plan) returns watch {
+    added_ms = watch.finish_ms - plan.finish_ms
+    if watch.finish_ms <= race.target_ms {
+      plan.shortfall_ms == 0
+    } else {
+      added_ms >= 0 and plan.shortfall_ms + added_ms == watch.finish_ms - race.target_ms
+    }
+  }
+}
+
 // Of two kilometres of equal length, nobody's watch gives fewer seconds to the one with more climb,
 // or to the earlier if their climbs are equal.
 pub proof fn never_rushes_a_climb_on_a_watch(race: Race, recorded: [Split], a: Size, b: Size) {

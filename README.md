@@ -175,6 +175,10 @@ for that race, or beats its limits.
   so a late one counts as lost.
 - Splits come in any order, so two times for the furthest kilometre are a contradiction, and not a
   correction. There's no plan until the next kilometre is recorded, and none if it was the finish.
+- One early split that's wrongly late, such as km 5 with a zero too many, contradicts every later
+  split until the runner's time passes it, so the next split doesn't clear it: a clock that was
+  reset looks the same. If you know which split is wrong, leave it out of what `fetch_splits`
+  returns, and give the rest to `rebalance`.
 - A split is believed however fast it is.
 - A run's id may have a slash, which is sent as `%2F`. See the warning under "The coaching service".
 

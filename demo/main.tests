@@ -1,3 +1,4 @@
+import rebalancer { Split, SplitError }
 import server/scenarios { FakeResponse, PeerRequest, Peers, peer_address, run_command, set_peer }
 
 with rebalancer
@@ -85,7 +86,7 @@ test "in any race, only the shortfall can't be recovered, and the times told add
   spare_ms: SpareMs,
 ) {
   rushed = Race { course: [Kilometre {}] + remaining, target_ms: 0, cap: Int(cap) + 1, hills }
-  splits = [rebalancer.Split { km: 1, elapsed_ms: Int(elapsed_ms) + 1 }]
+  splits = [Split { km: 1, elapsed_ms: Int(elapsed_ms) + 1 }]
   earliest_finish_ms = rebalancer.rebalance(rushed, splits).finish_ms
   race = Race { ..rushed, target_ms: max(earliest_finish_ms + spare_ms, 0) }
   expect_a_true_finish(race, rebalancer.rebalance(race, splits))
@@ -95,6 +96,23 @@ test "the report says when the runner is ahead" {
   grants.Site.record("ann", km: 40, elapsed_ms: 11_900_000)
   text = report(marathon, rebalancer.fetch_plan(marathon, "ann"))
   expect text.starts_with("After km 40: 0:50.830 ahead\n")
+}
+
+test "one wrong early split stops every later plan, until the caller leaves it out" {
+  grants.Site.record("ann", km: 5, elapsed_ms: 15_000_000)
+  grants.Site.record("ann", km: 39, elapsed_ms: 11_650_000)
+  expect rebalancer.fetch_plan(marathon, "ann") fails SplitError.contradiction(_, _)
+
+  grants.Site.record("ann", km: 40, elapsed_ms: 11_950_000)
+  expect rebalancer.fetch_plan(marathon, "ann") fails SplitError.contradiction(
+    Split { km: 5, .. },
+    Split { km: 40, .. },
+  )
+
+  trusted = rebalancer.fetch_splits("ann").filter(split => split.km != 5)
+  plan = rebalancer.rebalance(marathon, trusted)
+  expect plan.times_ms == [295_151, 296_945, 57_904]
+  expect last_line(report(marathon, plan)) == "Finish in 3:30:00.000: on target"
 }
 
 const sample_splits: [u8] = embed "service/runs/ann/splits"

@@ -179,6 +179,12 @@ for that race, or beats its limits.
   split until the runner's time passes it, so the next split doesn't clear it: a clock that was
   reset looks the same. If you know which split is wrong, leave it out of what `fetch_splits`
   returns, and give the rest to `rebalance`.
+- Each reply stands alone: an empty list, even beside an `error` field, looks just like a runner who
+  hasn't started, and a reply with a `next` page is planned from its first. Neither is a failure, so
+  keep your last plan if `km_done` goes down.
+- One row that isn't a whole split, such as a halfway mat at km 21.0975, a finish at km 42.195 or a
+  null time, fails the whole fetch as malformed, and so does a null list. A split's number counts
+  the course's kilometres, so a marathon's finish is km 43.
 - A split is believed however fast it is.
 - A run's id may have a slash, which is sent as `%2F`. See the warning under "The coaching service".
 

@@ -1,3 +1,4 @@
+import error
 import rebalancer { Split, SplitError }
 import server/scenarios { FakeResponse, PeerRequest, Peers, peer_address, run_command, set_peer }
 
@@ -113,6 +114,36 @@ test "one wrong early split stops every later plan, until the caller leaves it o
   plan = rebalancer.rebalance(marathon, trusted)
   expect plan.times_ms == [295_151, 296_945, 57_904]
   expect last_line(report(marathon, plan)) == "Finish in 3:30:00.000: on target"
+}
+
+fn plan_from_reply(body: Str) -> Plan {
+  with grants.Site = grants.FakeSite { replies: [web.reply(200, body)] } {
+    rebalancer.fetch_plan(marathon, "ann")
+  }
+}
+
+test "a reply that has lost its splits gives the plan from before any split" {
+  expect plan_from_reply(`{"splits": [{"km": 21, "elapsed_ms": 6300000}]}`).km_done == 21
+
+  plan = plan_from_reply(each(`{"splits": []}`, `{"error": "timing feed down", "splits": []}`))
+  expect plan.km_done == 0 and plan == rebalancer.rebalance(marathon, [])
+}
+
+test "a reply with a next page is planned from its first" {
+  body = `{"splits": [{"km": 1, "elapsed_ms": 300000}], "next": "/runs/ann/splits?page=2"}`
+  expect plan_from_reply(body).km_done == 1
+}
+
+test "one row that isn't a whole split leaves no plan, and nor does a null list" {
+  km_21 = `{"km": 21, "elapsed_ms": 6300000}`
+  km_22 = `{"km": 22, "elapsed_ms": 6600000}`
+  halfway = `{"km": 21.0975, "elapsed_ms": 6330000}`
+  finish = `{"km": 42.195, "elapsed_ms": 12600000}`
+  missed = `{"km": 20, "elapsed_ms": null}`
+  rows = each("[{km_21}, {halfway}, {km_22}]", "[{km_21}, {finish}]", "[{missed}, {km_21}]", "null")
+
+  expect plan_from_reply(`{"splits": ` + rows + `}`) fails error.Error { cause: :invalid, .. }
+  expect plan_from_reply(`{"splits": ` + "[{km_21}, {km_22}]" + `}`).km_done == 22
 }
 
 const sample_splits: [u8] = embed "service/runs/ann/splits"

@@ -1,10 +1,7 @@
 # Notes
 
 ## Open questions
-- May a watch's finish miss a target that its plan meets? The ticket for whole seconds doesn't
-  mention the cap, but rounding down can beat it: 195 m at a cap of 4:40 takes 54.6 s, and 54 is too
-  fast. The runner runs to the watch, so I kept rule 3, and such a time is always rounded up. If the
-  others can't give that back, the watch's finish is later than the plan's, and shows it.
+None.
 
 ## Rules that must always hold
 My limit for a kilometre is my cap. If I've given hill figures, my limit on a climb is its time at
@@ -45,6 +42,7 @@ watch has my plan in whole seconds. Rules 1 to 9 are about my plan, and 3 and 4 
 - A grade is cut toward the flat, so a descent of 1.25% counts as 1.2%.
 - A kilometre that the first plan held at its limit still gets its share of any spare time.
 - There's no slowest pace. A runner who is far ahead is given all of the spare time.
+- A watch goes by the limits of the race that it's given, even if its plan was made for another.
 - The fake service grants only a GET to `coaching`, and responds to any path but a run's splits with
   404. Starting a run that it already has keeps that run's splits.
 - The fake refuses the ids and the credential headers that no real grant would send. It doesn't know

@@ -1,4 +1,6 @@
 # Reviews
+The owner has settled all seven questions in the two reviews below. README.md and NOTES.md say what
+holds today.
 
 ## 2027-01-07, after "Whole seconds for a watch" (f9ee9d5)
 I found no bug. Four cases that README.md or NOTES.md allow could still hurt a runner, and are

@@ -2,6 +2,7 @@
 
 import random
 import rebalancer { Course, HillFigures, Kilometre, Plan, Race, Split, rebalance }
+import ./helpers { rolling_marathon }
 
 // In tenths of a percent.
 fn grade(km: Kilometre) -> F64 { (F64(km.climb_m) * 1000.0 / F64(km.length_m)).trunc() }
@@ -66,22 +67,18 @@ fn expect_close(plan: Plan, model: [F64], most_over_ms: Int = 2) {
   for i, time in plan.times_ms { expect -2.0 < F64(time) - model[i] < F64(most_over_ms) }
 }
 
-fn rolling_marathon(seed: u64, hills: HillFigures) -> Race {
-  var rng = random.new(seed)
-  whole = List.filled_by(42, _ => Kilometre { climb_m: rng.below(121) - 60 })
-  Race {
-    course: whole + [Kilometre { length_m: 195, climb_m: 2 }],
-    target_ms: 12_600_000 + rng.below(1_000_000),
-    cap: 270_000,
-    hills,
-  }
+// Hill figures slow the climbs, so this has a faster cap, and a target that may be later.
+fn marathon_with(seed: u64, hills: HillFigures) -> Race {
+  race = rolling_marathon(seed)
+  var rng = random.new(~seed)
+  Race { ..race, target_ms: race.target_ms + rng.below(1_000_000), cap: 270_000, hills }
 }
 
 test "a marathon's plans match the model, from far ahead to out of reach" (
   seed: u64,
   hills: HillFigures,
 ) {
-  race = rolling_marathon(seed, hills)
+  race = marathon_with(seed, hills)
   first = rebalance(race, [])
   expect_close(first, model_first_plan(race, hills))
   for km in [10, 21, 42] {
@@ -116,7 +113,7 @@ test "a runner who follows a plan by effort isn't given a different one" (
   hills: HillFigures,
   is_from_the_start: Bool,
 ) {
-  race = rolling_marathon(seed, hills)
+  race = marathon_with(seed, hills)
   halfway = Split { km: 21, elapsed_ms: 6_800_000 }
   var plan = if is_from_the_start { rebalance(race, []) } else { rebalance(race, [halfway]) }
   while plan.times_ms.size > 1 {

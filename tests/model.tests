@@ -1,7 +1,7 @@
 // Compares plans with a plain version of README.md's "How time is shared", in floating point.
 
-import random
-import rebalancer { Course, Kilometre, Plan, Race, Split, rebalance }
+import rebalancer { Course, Kilometre, Plan, Race, rebalance }
+import ./helpers { plan_at, rolling_marathon }
 
 // Gives each kilometre its share of the difference. Any that this takes past the cap are held
 // there, and the rest share again.
@@ -43,20 +43,6 @@ fn expect_like_model(race: Race, plan: Plan, most_over_ms: Int = 2) {
   model = model_times(race, plan.km_done, plan.elapsed_ms)
   expect plan.times_ms.size == model.size
   for i, time in plan.times_ms { expect -2.0 < F64(time) - model[i] < F64(most_over_ms) }
-}
-
-fn plan_at(race: Race, km: Size, elapsed_ms: Int) -> Plan {
-  rebalance(race, [Split { km, elapsed_ms }])
-}
-
-fn rolling_marathon(seed: u64) -> Race {
-  var rng = random.new(seed)
-  hills = List.filled_by(42, _ => Kilometre { climb_m: rng.below(121) - 60 })
-  Race {
-    course: hills + [Kilometre { length_m: 195, climb_m: 2 }],
-    target_ms: 12_600_000,
-    cap: 280_000,
-  }
 }
 
 test "a marathon's plan matches the model, from far ahead to out of reach" (seed: u64) {

@@ -2,22 +2,12 @@
 
 import grants
 import rebalancer {
-  Climb, FinishTooLate, HillFigures, Kilometre, Millis, Pace, Plan, Race, Split, fetch_plan,
-  rebalance, whole_seconds,
+  FinishTooLate, HillFigures, Kilometre, Millis, Plan, Race, Split, fetch_plan, rebalance,
+  whole_seconds,
 }
 import sim
 import tasks
-
-const hilly = Race {
-  course: [0, 50, 0, -50].map(climb_m => Kilometre { climb_m }),
-  target_ms: 1_230_000,
-  cap: 260_000,
-  hills: HillFigures { up: 40, down: 20 },
-}
-
-fn race_over(climbs: [Climb], target_ms: Millis, cap: Pace = 260_000) -> Race {
-  Race { course: climbs.map(climb_m => Kilometre { climb_m }), target_ms, cap }
-}
+import ./helpers { hilly, race_over }
 
 fn after(km: Size, elapsed_ms: Millis) -> List<Split> { [Split { km, elapsed_ms }] }
 

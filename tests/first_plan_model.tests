@@ -3,9 +3,7 @@
 import random
 import rebalancer { Course, HillFigures, Kilometre, Plan, Race, Split, rebalance }
 import ./helpers { rolling_marathon }
-
-// In tenths of a percent.
-fn grade(km: Kilometre) -> F64 { (F64(km.climb_m) * 1000.0 / F64(km.length_m)).trunc() }
+import ./model_helpers { expect_close, grade, share_by_grade, share_out }
 
 // In ten-thousandths, so that it's exact.
 fn effort(km: Kilometre, hills: HillFigures) -> F64 {
@@ -20,51 +18,19 @@ fn limits(race: Race, hills: HillFigures) -> List<F64> {
   })
 }
 
-// Moves each time from its start by its share of the difference from the total. Any that this takes
-// past their limits are held there, and the rest share again.
-fn share_out(total: F64, starts: [F64], shares: [F64], fastest: [F64]) -> List<F64> {
-  var is_held = List.filled(starts.size, false)
-  loop {
-    var difference = total, all_shares = 0.0
-    for i in 0..starts.size {
-      difference -= if is_held[i] { fastest[i] } else { starts[i] }
-      if not is_held[i] { all_shares += shares[i] }
-    }
-
-    var times = copy fastest, is_settled = true
-    for i in 0..starts.size {
-      if is_held[i] { continue }
-      times[i] = starts[i] + difference * shares[i] / all_shares
-      if times[i] < fastest[i] {
-        is_held[i] = true
-        is_settled = false
-      }
-    }
-
-    if is_settled { return times }
-  }
-}
-
 fn model_first_plan(race: Race, hills: HillFigures) -> List<F64> {
-  shares = race.course.map(km => F64(km.length_m) * effort(km, hills))
-  share_out(F64(race.target_ms), List.filled(shares.size, 0.0), shares, limits(race, hills))
+  starts = List.filled(race.course.size, 0.0)
+  share_out(F64(race.target_ms), starts, limits(race, hills), (i, _) => {
+    F64(race.course[i].length_m) * effort(race.course[i], hills)
+  })
 }
 
 fn model_replan(race: Race, hills: HillFigures, first: Plan, split: Split) -> List<F64> {
   left_ms = race.target_ms - split.elapsed_ms
-  starts = first.times_ms[split.km..]
-  direction = if left_ms < starts.sum() { -1.0 } else { 1.0 }
-  shares = race.course[split.km..].map(km => {
-    F64(km.length_m) * (100.0 + direction * grade(km).clamp(-90.0, 90.0))
+  starts = first.times_ms[split.km..].map(time => F64(time))
+  share_out(F64(left_ms), starts, limits(race, hills)[split.km..], (i, is_behind) => {
+    share_by_grade(race.course[split.km + i], is_behind)
   })
-
-  share_out(F64(left_ms), starts.map(time => F64(time)), shares, limits(race, hills)[split.km..])
-}
-
-// The bounds are those of model.tests, since rounding has to be as close as without hill figures.
-fn expect_close(plan: Plan, model: [F64], most_over_ms: Int = 2) {
-  expect plan.times_ms.size == model.size
-  for i, time in plan.times_ms { expect -2.0 < F64(time) - model[i] < F64(most_over_ms) }
 }
 
 // Hill figures slow the climbs, so this has a faster cap, and a target that may be later.
@@ -102,7 +68,6 @@ test "the plans for any course match the model" (
   first = rebalance(race, [])
   split = Split { km: 1, elapsed_ms: Int(elapsed_ms) + 1 }
 
-  // A kilometre with a large share may collect the fraction that each of the others was rounded by.
   expect_close(first, model_first_plan(race, hills), most_over_ms: 1 + race.course.size)
   replanned = model_replan(race, hills, first, split)
   expect_close(rebalance(race, [split]), replanned, most_over_ms: 1 + course.size)

@@ -2,47 +2,20 @@
 
 import rebalancer { Course, Kilometre, Plan, Race, rebalance }
 import ./helpers { plan_at, rolling_marathon }
+import ./model_helpers { expect_close, share_by_grade, share_out }
 
-// Gives each kilometre its share of the difference. Any that this takes past the cap are held
-// there, and the rest share again.
 fn model_times(race: Race, km_done: Size, elapsed_ms: Int) -> List<F64> {
   remaining = race.course[km_done..]
   even_ms_per_m = F64(race.target_ms) / F64(race.course.sum(km => km.length_m))
   even = remaining.map(km => even_ms_per_m * F64(km.length_m))
-  fastest = remaining.map(km => (F64(race.cap) * F64(km.length_m) / 1000.0).ceil())
-  var is_held = List.filled(remaining.size, false)
-  loop {
-    var lost = F64(elapsed_ms - race.target_ms)
-    for i in 0..remaining.size {
-      lost += if is_held[i] { fastest[i] } else { even[i] }
-    }
-
-    var shares = List<F64>(), all_shares = 0.0
-    for i, km in remaining {
-      percent = (F64(km.climb_m) * 1000.0 / F64(km.length_m)).trunc().clamp(-90.0, 90.0)
-      share = F64(km.length_m) * if lost > 0.0 { 100.0 - percent } else { 100.0 + percent }
-      shares.push(share)
-      if not is_held[i] { all_shares += share }
-    }
-
-    var times = copy fastest, is_settled = true
-    for i in 0..remaining.size {
-      if is_held[i] { continue }
-      times[i] = even[i] - lost * shares[i] / all_shares
-      if times[i] < fastest[i] {
-        is_held[i] = true
-        is_settled = false
-      }
-    }
-
-    if is_settled { return times }
-  }
+  limits = remaining.map(km => (F64(race.cap) * F64(km.length_m) / 1000.0).ceil())
+  share_out(F64(race.target_ms - elapsed_ms), even, limits, (i, is_behind) => {
+    share_by_grade(remaining[i], is_behind)
+  })
 }
 
 fn expect_like_model(race: Race, plan: Plan, most_over_ms: Int = 2) {
-  model = model_times(race, plan.km_done, plan.elapsed_ms)
-  expect plan.times_ms.size == model.size
-  for i, time in plan.times_ms { expect -2.0 < F64(time) - model[i] < F64(most_over_ms) }
+  expect_close(plan, model_times(race, plan.km_done, plan.elapsed_ms), most_over_ms)
 }
 
 test "a marathon's plan matches the model, from far ahead to out of reach" (seed: u64) {
@@ -61,8 +34,6 @@ test "a plan for any course matches the model" (
   elapsed_ms: u32,
 ) {
   race = Race { course: [Kilometre {}] + course, target_ms, cap: Int(cap) + 1 }
-
-  // A kilometre with a large share may collect the fraction that each of the others was rounded by.
   expect_like_model(race, plan_at(race, 1, Int(elapsed_ms) + 1), most_over_ms: 1 + course.size)
 }
 

@@ -1,12 +1,13 @@
-import error
-import rebalancer { Split, SplitError }
+import rebalancer { Split }
 import server/scenarios { FakeResponse, PeerRequest, Peers, peer_address, run_command, set_peer }
 
 with rebalancer
 
 test "the report has a row for each kilometre that's left" {
   grants.Site.record("ann", km: 40, elapsed_ms: 11_950_000)
-  expect report(marathon, rebalancer.fetch_plan(marathon, "ann")) == """
+  plan = rebalancer.fetch_plan(marathon, "ann")
+  expect plan.times_ms == [295_151, 296_945, 57_904]
+  expect report(marathon, plan) == """
     After km 40: 0:00.830 ahead
     km  length  climb  time
     41  1000 m   -4 m  4:55
@@ -97,53 +98,6 @@ test "the report says when the runner is ahead" {
   grants.Site.record("ann", km: 40, elapsed_ms: 11_900_000)
   text = report(marathon, rebalancer.fetch_plan(marathon, "ann"))
   expect text.starts_with("After km 40: 0:50.830 ahead\n")
-}
-
-test "one wrong early split stops every later plan, until the caller leaves it out" {
-  grants.Site.record("ann", km: 5, elapsed_ms: 15_000_000)
-  grants.Site.record("ann", km: 39, elapsed_ms: 11_650_000)
-  expect rebalancer.fetch_plan(marathon, "ann") fails SplitError.contradiction(_, _)
-
-  grants.Site.record("ann", km: 40, elapsed_ms: 11_950_000)
-  expect rebalancer.fetch_plan(marathon, "ann") fails SplitError.contradiction(
-    Split { km: 5, .. },
-    Split { km: 40, .. },
-  )
-
-  trusted = rebalancer.fetch_splits("ann").filter(split => split.km != 5)
-  plan = rebalancer.rebalance(marathon, trusted)
-  expect plan.times_ms == [295_151, 296_945, 57_904]
-  expect last_line(report(marathon, plan)) == "Finish in 3:30:00.000: on target"
-}
-
-fn plan_from_reply(body: Str) -> Plan {
-  with grants.Site = grants.FakeSite { replies: [web.reply(200, body)] } {
-    rebalancer.fetch_plan(marathon, "ann")
-  }
-}
-
-test "a reply that has lost its splits gives the plan from before any split" {
-  expect plan_from_reply(`{"splits": [{"km": 21, "elapsed_ms": 6300000}]}`).km_done == 21
-
-  plan = plan_from_reply(each(`{"splits": []}`, `{"error": "timing feed down", "splits": []}`))
-  expect plan.km_done == 0 and plan == rebalancer.rebalance(marathon, [])
-}
-
-test "a reply with a next page is planned from its first" {
-  body = `{"splits": [{"km": 1, "elapsed_ms": 300000}], "next": "/runs/ann/splits?page=2"}`
-  expect plan_from_reply(body).km_done == 1
-}
-
-test "one row that isn't a whole split leaves no plan, and nor does a null list" {
-  km_21 = `{"km": 21, "elapsed_ms": 6300000}`
-  km_22 = `{"km": 22, "elapsed_ms": 6600000}`
-  halfway = `{"km": 21.0975, "elapsed_ms": 6330000}`
-  finish = `{"km": 42.195, "elapsed_ms": 12600000}`
-  missed = `{"km": 20, "elapsed_ms": null}`
-  rows = each("[{km_21}, {halfway}, {km_22}]", "[{km_21}, {finish}]", "[{missed}, {km_21}]", "null")
-
-  expect plan_from_reply(`{"splits": ` + rows + `}`) fails error.Error { cause: :invalid, .. }
-  expect plan_from_reply(`{"splits": ` + "[{km_21}, {km_22}]" + `}`).km_done == 22
 }
 
 const sample_splits: [u8] = embed "service/runs/ann/splits"

@@ -2,8 +2,11 @@
 
 import error
 import grants { FakeSite }
-import rebalancer { FinishTooLate, Kilometre, Race, Split, fetch_plan, fetch_splits }
+import rebalancer {
+  FinishTooLate, Kilometre, Plan, Race, Split, fetch_plan, fetch_splits, rebalance,
+}
 import web
+import ./helpers { flat_marathon }
 
 with grants.Site = FakeSite {}
 
@@ -73,6 +76,35 @@ test "a reply that isn't a list of whole, unsigned splits is refused" {
   )
   grants.Site.replies = [web.reply(200, body)]
   expect fetch_plan(race, "ann") fails error.Error { .. }
+}
+
+fn plan_from_reply(body: Str) -> Plan {
+  grants.Site.replies = [web.reply(200, body)]
+  fetch_plan(flat_marathon, "ann")
+}
+
+test "a reply that has lost its splits gives the plan from before any split" {
+  expect plan_from_reply(`{"splits": [{"km": 21, "elapsed_ms": 6300000}]}`).km_done == 21
+
+  plan = plan_from_reply(each(`{"splits": []}`, `{"error": "timing feed down", "splits": []}`))
+  expect plan.km_done == 0 and plan == rebalance(flat_marathon, [])
+}
+
+test "a reply with a next page is planned from its first" {
+  body = `{"splits": [{"km": 1, "elapsed_ms": 300000}], "next": "/runs/ann/splits?page=2"}`
+  expect plan_from_reply(body).km_done == 1
+}
+
+test "one row that isn't a whole split leaves no plan, and nor does a null list" {
+  km_21 = `{"km": 21, "elapsed_ms": 6300000}`
+  km_22 = `{"km": 22, "elapsed_ms": 6600000}`
+  halfway = `{"km": 21.0975, "elapsed_ms": 6330000}`
+  finish = `{"km": 42.195, "elapsed_ms": 12600000}`
+  missed = `{"km": 20, "elapsed_ms": null}`
+  rows = each("[{km_21}, {halfway}, {km_22}]", "[{km_21}, {finish}]", "[{missed}, {km_21}]", "null")
+
+  expect plan_from_reply(`{"splits": ` + rows + `}`) fails error.Error { cause: :invalid, .. }
+  expect plan_from_reply(`{"splits": ` + "[{km_21}, {km_22}]" + `}`).km_done == 22
 }
 
 test "splits that can't be planned from are refused" {

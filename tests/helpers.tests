@@ -17,6 +17,13 @@ pub const hilly = Race {
   hills: HillFigures { up: 40, down: 20 },
 }
 
+// A marathon in 3:30:00, with no hills.
+pub const flat_marathon = Race {
+  course: List.filled(42, Kilometre {}) + [Kilometre { length_m: 195 }],
+  target_ms: 12_600_000,
+  cap: 260_000,
+}
+
 // A marathon in 3:30:00, whose kilometres each climb or descend by up to 60 m.
 pub fn rolling_marathon(seed: u64) -> Race {
   var rng = random.new(seed)

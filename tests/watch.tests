@@ -7,7 +7,7 @@ import rebalancer {
 }
 import sim
 import tasks
-import ./helpers { hilly, race_over }
+import ./helpers { flat_marathon, hilly, race_over }
 
 fn after(km: Size, elapsed_ms: Millis) -> List<Split> { [Split { km, elapsed_ms }] }
 
@@ -47,9 +47,7 @@ test "an odd second goes to the earliest of equal kilometres" {
 }
 
 test "the error doesn't build up over a flat marathon" {
-  course = List.filled(42, Kilometre {}) + [Kilometre { length_m: 195 }]
-  marathon = Race { course, target_ms: 12_600_000, cap: 260_000 }
-  watch = whole_seconds(marathon, rebalance(marathon, []))
+  watch = whole_seconds(flat_marathon, rebalance(flat_marathon, []))
   expect watch.times_s.map(time => Int(time)) == List.filled(26, 299) + List.filled(16, 298) + [58]
   expect watch.finish_ms == 12_600_000
 }

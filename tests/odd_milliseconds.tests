@@ -1,9 +1,17 @@
-// Pins the plans for races with no hill figures, down to who gets each odd millisecond.
+// Pins 2,000 drawn plans with no hill figures, down to which kilometre gets each odd millisecond.
+// The claims and the model both allow for rounding, so only this notices if one moves.
+//
+// A failure means that some importer would now get a different plan for the same race and split.
+// If it's the only failure, suspect the rounding: a leg's lead, the size of a tick or the order of
+// a top-up. To find the race, print each plan before and after your change. Take the new checksum
+// only if plans were meant to change.
 
 import random
 import rebalancer { Kilometre, Race, Split, rebalance }
 
-test "without hill figures, plans are the ones that were given before there were any" {
+const pinned_checksum = -4_950_163_360_331_944_234
+
+test "without hill figures, no plan moves by even a millisecond" {
   var rng = random.new(1), checksum = 0
   for _ in 0..2000 {
     steepest = rng.choice([0, 2, 60, 1000]) else panic("there's a choice")
@@ -23,5 +31,5 @@ test "without hill figures, plans are the ones that were given before there were
     }
   }
 
-  expect checksum == -4_950_163_360_331_944_234
+  expect checksum == pinned_checksum
 }

@@ -100,15 +100,30 @@ test "the report says when the runner is ahead" {
   expect text.starts_with("After km 40: 0:50.830 ahead\n")
 }
 
+test "a runner who is far ahead is given all of the spare time" {
+  grants.Site.record("ann", km: 42, elapsed_ms: 11_000_000)
+  text = report(marathon, rebalancer.fetch_plan(marathon, "ann"))
+  expect text.ends_with("\n43   195 m    0 m  26:40\nFinish in 3:30:00.000: on target")
+}
+
+test "the report of a finished race has a heading and no rows" {
+  grants.Site.record("ann", km: 43, elapsed_ms: 12_500_000)
+  expect report(marathon, rebalancer.fetch_plan(marathon, "ann")) == """
+    After km 43: 1:40.000 ahead
+    km  length  climb  time
+    Finish in 3:28:20.000: on target
+    """
+}
+
 const sample_splits: [u8] = embed "service/runs/ann/splits"
 
-// Serves demo/service, as README.md's file server does.
-shared type SampleService {}
+// Serves demo/service, as README.md's file server does, unless a test sets other splits.
+shared type SampleService { splits: Text = sample_splits.utf8_lossy() }
 
 SampleService is Peers {
   fn respond(edit self, request: PeerRequest) -> FakeResponse {
     if request.route is not ["GET", "runs", "ann", "splits"] { return FakeResponse { status: 404 } }
-    FakeResponse { body: sample_splits.utf8_lossy() }
+    FakeResponse { body: @splits }
   }
 }
 
@@ -133,6 +148,15 @@ test "the demo prints no plan for an unknown run" with scenarios {
   with_sample_service(() => {
     ran = run_command("bo")
     expect ran.exit_code == 1 and ran.stdout == "" and ran.stderr.contains("404")
+  })
+}
+
+test "the demo prints no plan for a split that's past the finish" with scenarios {
+  Peers.splits = `{"splits": [{"km": 44, "elapsed_ms": 12700000}]}`
+  with_sample_service(() => {
+    ran = run_command("ann")
+    expect ran.exit_code == 1 and ran.stdout == ""
+    expect ran.stderr.contains("the split for km 44 is past the end of the course")
   })
 }
 

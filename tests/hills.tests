@@ -3,6 +3,7 @@
 import grants
 import rebalancer {
   FinishTooLate, HillFigure, HillFigures, Kilometre, Plan, Race, Split, fetch_plan, rebalance,
+  whole_seconds,
 }
 import ./helpers { hilly, plan_at }
 
@@ -63,6 +64,23 @@ test "steep and short kilometres get their share of the first plan" {
   ]
   steep = Race { ..hilly, course, target_ms: 1_086_000, cap: 240_000 }
   expect_plan(rebalance(steep, []), lost_ms: 0, times_ms: [660_000, 246_000, 180_000])
+}
+
+test "a short climb in mid-course counts in the first plan, the lost time and the watch" {
+  course = [
+    Kilometre {},
+    Kilometre { length_m: 500, climb_m: 25 },
+    Kilometre { climb_m: -50 },
+    Kilometre {},
+  ]
+  race = Race { ..hilly, course, target_ms: 1_050_000 }
+  expect_plan(rebalance(race, []), lost_ms: 0, times_ms: [300_000, 180_000, 270_000, 300_000])
+
+  plan = plan_at(race, 2, 491_000)
+  expect_plan(plan, lost_ms: 11_000, times_ms: [263_400, 295_600])
+
+  watch = whole_seconds(race, plan)
+  expect watch.times_s == [263, 296] and watch.finish_ms == 1_050_000
 }
 
 test "fetched splits are planned by effort too" with rebalancer {

@@ -7,7 +7,7 @@ import rebalancer {
 }
 import sim
 import tasks
-import ./helpers { flat_marathon, hilly, race_over }
+import ./helpers { flat_marathon, gentle, hilly, plan_at, race_over }
 
 fn after(km: Size, elapsed_ms: Millis) -> List<Split> { [Split { km, elapsed_ms }] }
 
@@ -104,6 +104,14 @@ test "a watch's finish is given up to the largest Int, and refused past it" {
   plan = rebalance(race, after(1, most - 260_999))
   expect whole_seconds(race, plan) fails FinishTooLate {}
   expect_watch(race_over([0], most), [], [most], [most / 1000], most / 1000 * 1000)
+}
+
+test "a watch goes by the limits of the race that it's given" {
+  slower = Race { ..gentle, cap: 280_500 }
+  expect_watch(slower, after(1, 400_000), [280_500, 280_500, 280_500], [281, 281, 281], 1_243_000)
+
+  watch = whole_seconds(gentle, plan_at(slower, 1, 400_000))
+  expect watch.times_s == [281, 280, 280] and watch.finish_ms == 1_241_000
 }
 
 test "a plan for another course, or for a faster cap, is a caller's mistake" {

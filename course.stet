@@ -1,5 +1,7 @@
 // The units of a race, and what one kilometre of a course asks of a runner.
 
+part proofs/course
+
 pub type Millis = Int where it >= 0
 pub type Seconds = Int where it >= 0
 

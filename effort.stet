@@ -5,13 +5,14 @@ part proofs/effort
 must not panic
 
 import ./course {
-  HillFigures, Kilometre, Millis, Pace, climbs_are_never_faster, ties_go_to_the_earlier,
+  HillFigures, Kilometre, Millis, Pace, climbs_are_never_faster, steeper_is_harder,
+  ties_go_to_the_earlier,
 }
 import ./legs { Leg, Level, fit, is_no_faster, is_rounded_at, level_limit, ticks_per_ms }
 import ./shares {
   are_no_longer, has_its_effort, has_its_share_from, is_shared_by_effort, is_shared_from,
 }
-import ./spread { graded_leg, is_near_the_rate, steeper_is_no_faster }
+import ./sharing { graded_leg, is_near_the_rate, steeper_is_no_faster }
 
 // The plan that's given before any split.
 pub type FirstPlan {

@@ -8,24 +8,9 @@ must not panic
 import ./course {
   Kilometre, Millis, Pace, climbs_are_never_faster, is_within_cap, ties_go_to_the_earlier,
 }
-import ./legs {
-  Lead, Leg, Level, Ticks, fit, is_no_faster, is_rounded_at, level_limit, ticks_per_ms,
-}
-import ./shares { fair_pace_ns, has_its_share, is_shared_by_grade }
-
-// The share of a flat kilometre. Each thousandth of grade adds or removes one.
-const flat_share = 100
-
-// A grade that's steeper than 9% counts as 9%, so that every kilometre has some share.
-const steepest_grade = 90
-
-// In thousandths.
-type Grade = Int where -steepest_grade <= it <= steepest_grade
-
-const ns_per_ms = 1_000_000
-
-// What a pace of one nanosecond for each kilometre comes to over a metre.
-const ticks_per_m = ticks_per_ms / (1000 * ns_per_ms)
+import ./legs { Leg, Level, fit, is_rounded_at, level_limit }
+import ./shares { has_its_share, is_shared_by_grade }
+import ./sharing { graded_leg, is_near_the_rate, ns_per_ms, steeper_is_no_faster, ticks_per_m }
 
 // Nanoseconds for each 1,000 metres. The slowest pace that can be asked for is the largest Int of
 // milliseconds for one metre.
@@ -60,19 +45,3 @@ pub fn Pacing.spread(self, budget_ms: Millis, kilometres: [Kilometre]) -> List<M
 fn Pacing.leg(self, km: Kilometre) -> Leg {
   graded_leg(km, @even * km.length_m * ticks_per_m, km.climb_m, km.fastest_ms(@cap))
 }
-
-// A climb makes up less of any lost time, and takes more of any spare time.
-pub fn graded_leg(km: Kilometre, start: Ticks, lead: Lead, limit_ms: i128) -> Leg {
-  require limit_ms >= 1
-
-  grade = grade_of(km)
-  Leg {
-    start,
-    step_down: (flat_share - grade) * km.length_m * ticks_per_m,
-    step_up: (flat_share + grade) * km.length_m * ticks_per_m,
-    lead,
-    limit_ms,
-  }
-}
-
-fn grade_of(km: Kilometre) -> Grade { km.grade().clamp(-steepest_grade, steepest_grade) }

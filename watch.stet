@@ -7,8 +7,7 @@ part proofs/watch
 
 must not panic
 
-import ./course { HillFigures, Kilometre, Millis, Pace, Seconds }
-import ./effort { steeper_is_harder }
+import ./course { HillFigures, Kilometre, Millis, Pace, Seconds, steeper_is_harder }
 import ./legs { top_up }
 import ./seconds { fewest_times_s, is_rounded_fairly, nearest_total_s }
 

@@ -32,12 +32,6 @@ proof fn starts_by_the_rules(
   }
 }
 
-pub proof fn steeper_is_harder(a: Kilometre, b: Kilometre, cap: Pace, hills: HillFigures) {
-  require a.length_m == b.length_m, a.climb_m <= b.climb_m
-  claim a.length_m * a.effort(hills) <= b.length_m * b.effort(hills)
-  claim a.limit_ms(cap, hills) <= b.limit_ms(cap, hills)
-}
-
 proof fn is_near_its_effort(km: Kilometre, time: Int, level: Level, cap: Pace, hills: HillFigures) {
   require is_rounded_at(level, effort_leg(km, cap, hills), time)
   claim has_its_effort(km, time, level, cap, hills)

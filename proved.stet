@@ -1,7 +1,7 @@
 // What must never happen to a runner. Only `never_starts_from_another_plan`, which ties the first
 // plan to the others, is stated with the package's own rules and helpers.
 
-part proofs/climbs, proofs/first_plan, proofs/limits
+part proofs/proved/climbs, proofs/proved/on_plan, proofs/proved/limits
 
 // rebalancer.stet doesn't import this file, so its own line doesn't cover these claims.
 must be proved
@@ -10,7 +10,7 @@ import ./rebalancer {
   HillFigures, Kilometre, Millis, Pace, Plan, Race, Seconds, Split, rebalance, whole_seconds,
 }
 import ./course { climbs_are_never_faster, is_within_limit }
-import ./effort { FirstPlan }
+import ./first_plan { FirstPlan }
 import ./seconds { fewest_times_s }
 import ./shares { fair_pace_ns, has_its_share, has_its_share_from, is_shared_by_effort }
 

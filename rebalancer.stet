@@ -11,11 +11,11 @@ import json { Json }
 import ./course {
   climbs_are_never_faster, distance_m, is_within_cap, is_within_limit, ties_go_to_the_earlier,
 }
-import ./effort { FirstPlan }
+import ./first_plan { FirstPlan }
 import ./seconds { is_rounded_fairly, nearest_total_s }
 import ./shares { are_no_longer, is_shared_by_grade, is_shared_from }
 import ./splits { furthest, is_furthest }
-import ./spread { Pacing }
+import ./even_pace { Pacing }
 import ./watch { round_times }
 
 pub type Millis = course.Millis

@@ -1,7 +1,7 @@
 // Why times that were fitted to an even pace's legs keep the climbs in order, and have their
 // shares.
 
-part of spread
+part of even_pace
 
 proof fn keeps_the_rules(pacing: Pacing, kilometres: [Kilometre], level: Level, times: [Millis]) {
   require level < level_limit, times.size == kilometres.size

@@ -22,7 +22,7 @@ expect_refusal() {
   mv original "$1"
 }
 
-files=$(grep -l '^  claim ' ./*.stet proofs/*.stet)
+files=$(grep -l '^  claim ' ./*.stet proofs/*.stet proofs/proved/*.stet)
 for file in $files; do
   expect_refusal "${file#./}"
 done

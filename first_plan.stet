@@ -1,6 +1,6 @@
 // Plans a race by effort, for a runner who has given their hill figures.
 
-part proofs/effort
+part proofs/first_plan
 
 must not panic
 

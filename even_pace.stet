@@ -1,12 +1,12 @@
-// Spreads a budget of milliseconds over some kilometres, which all start at the same even pace. The
-// grade decides how far each one moves from there, and the cap stops it.
+// Plans a race from an even pace, for a runner who hasn't given hill figures.
 
 part proofs/even_pace
 
 must not panic
 
 import ./course {
-  Kilometre, Millis, Pace, climbs_are_never_faster, is_within_cap, ties_go_to_the_earlier,
+  Kilometre, Millis, Pace, climbs_are_never_faster, distance_m, is_within_cap,
+  ties_go_to_the_earlier,
 }
 import ./legs { Leg, Level, fit, is_rounded_at, level_limit }
 import ./shares { has_its_share, is_shared_by_grade }
@@ -16,32 +16,54 @@ import ./sharing { graded_leg, is_near_the_rate, ns_per_ms, steeper_is_no_faster
 // milliseconds for one metre.
 type FinePace = i128 where 0 <= it <= 1 << 93
 
-pub type Pacing { pub readonly even: FinePace, pub readonly cap: Pace }
+// The plan that meets the target at one pace, uphill and down.
+pub type EvenPace {
+  pub readonly course: [Kilometre],
+  pub readonly cap: Pace,
+  pub readonly pace_ns: FinePace,
+  target_ms: Millis,
+  course_m: Int,
+} where course_m > 0
+  claim @course_m == distance_m(@course)
 
-pub fn Pacing.new(target_ms: Millis, distance_m: Int, cap: Pace) -> Pacing {
-  require distance_m > 0
-  claim result.cap == cap
+// Shares the target by length.
+pub fn EvenPace.of(course: [Kilometre], target_ms: Millis, cap: Pace) -> EvenPace {
+  require not course.is_empty()
+  claim result.course == course and result.cap == cap
 
-  Pacing { even: i128(target_ms) * ns_per_ms * 1000 / distance_m, cap }
+  course_m = distance_m(course)
+  pace_ns = i128(target_ms) * ns_per_ms * 1000 / course_m
+  EvenPace { course, cap, pace_ns, target_ms, course_m }
 }
 
-// Returns a time for each kilometre. The budget has to be enough to run them all at the cap.
-pub fn Pacing.spread(self, budget_ms: Millis, kilometres: [Kilometre]) -> List<Millis> {
-  proved require budget_ms >= kilometres.sum(km => km.fastest_ms(@cap))
+// When a runner who kept to this plan would have finished this many kilometres, rounded down.
+pub fn EvenPace.due_ms(self, km_done: Size) -> Millis {
+  proved require km_done <= @course.size
+
+  Int(i128(@target_ms) * distance_m(@course[..km_done]) / @course_m)
+}
+
+// Returns a time for each kilometre that's left, starting from its time in this plan. The budget
+// has to be enough to run them all at the cap.
+pub fn EvenPace.replan(self, km_done: Size, budget_ms: Millis) -> List<Millis> {
+  proved require km_done <= @course.size
+  proved require budget_ms >= @course[km_done..].sum(km => km.fastest_ms(@cap))
+  spec kilometres = @course[km_done..]
   claim result.size == kilometres.size
   claim kilometres.is_empty() or result.sum() == budget_ms
   claim every i, km in kilometres { is_within_cap(km, result[i], @cap) }
   claim climbs_are_never_faster(kilometres, result)
   claim ties_go_to_the_earlier(kilometres, result)
-  claim is_shared_by_grade(kilometres, result, @even, @cap)
+  claim is_shared_by_grade(kilometres, result, @pace_ns, @cap)
 
-  shared = fit(budget_ms, kilometres.map(km => @leg(km)))
-  proof keeps_the_rules(self, kilometres, shared.level, shared.times_ms)
+  left = @course[km_done..].map(km => @leg(km))
+  shared = fit(budget_ms, left)
+  proof goes_on_by_the_rules(self, kilometres, shared.level, shared.times_ms)
   shared.times_ms
 }
 
 // Leading by the climb puts a hillier kilometre at least one level ahead, so an odd millisecond
 // can't make a flatter one slower. It moves a pace by less than 0.2 ms.
-fn Pacing.leg(self, km: Kilometre) -> Leg {
-  graded_leg(km, @even * km.length_m * ticks_per_m, km.climb_m, km.fastest_ms(@cap))
+fn EvenPace.leg(self, km: Kilometre) -> Leg {
+  graded_leg(km, @pace_ns * km.length_m * ticks_per_m, km.climb_m, km.fastest_ms(@cap))
 }

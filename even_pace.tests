@@ -2,7 +2,14 @@ import ./course { Climb }
 
 // Spreads a budget over whole kilometres with these climbs, from an even pace of 5:00.
 fn spread_over(climbs: [Climb], budget_ms: Millis, cap: Pace = 240_000) -> List<Millis> {
-  Pacing.new(300_000, 1000, cap).spread(budget_ms, climbs.map(climb_m => Kilometre { climb_m }))
+  kilometres = climbs.map(climb_m => Kilometre { climb_m })
+  EvenPace.of(kilometres, 300_000 * climbs.size, cap).replan(0, budget_ms)
+}
+
+test "the time that's due goes by the metres so far, rounded down" {
+  kilometres = [1000, 500, 1000].map(length_m => Kilometre { length_m })
+  plan = EvenPace.of(kilometres, 750_002, 1)
+  expect [0, 1, 2, 3].map(km_done => plan.due_ms(km_done)) == [0, 300_000, 450_001, 750_002]
 }
 
 test "with nothing to make up, every kilometre keeps the even pace" {
@@ -40,12 +47,12 @@ test "odd milliseconds go one each to the earliest of equal kilometres" {
 
 test "a short kilometre's share goes by its length and its grade" {
   kilometres = [Kilometre { climb_m: 20 }, Kilometre { length_m: 250, climb_m: 5 }]
-  expect Pacing.new(300_000, 1000, 1).spread(365_000, kilometres) == [292_000, 73_000]
+  expect EvenPace.of(kilometres, 375_000, 1).replan(0, 365_000) == [292_000, 73_000]
 }
 
 test "the largest budget fits in the shortest kilometre, from any even pace" {
   most = Int.max_value()
   metre = Kilometre { length_m: 1, climb_m: each(-1000, 1000) }
   budget_ms = each(1, most)
-  expect Pacing.new(each(0, most), 1, 1).spread(budget_ms, [metre]) == [budget_ms]
+  expect EvenPace.of([metre], each(0, most), 1).replan(0, budget_ms) == [budget_ms]
 }

@@ -1,4 +1,4 @@
-// Plans a race by effort, for a runner who has given their hill figures.
+// Plans a race from an even effort, for a runner who has given their hill figures.
 
 part proofs/first_plan
 
@@ -52,6 +52,14 @@ pub fn FirstPlan.of(
   shared = fit(max(target_ms, fastest_ms), course.map(km => effort_leg(km, cap, hills)))
   proof starts_by_the_rules(course, cap, hills, shared.level, shared.times_ms)
   FirstPlan { course, cap, hills, times_ms: shared.times_ms, level: shared.level }
+}
+
+// When a runner who kept to this plan would have finished this many kilometres.
+pub fn FirstPlan.due_ms(self, km_done: Size) -> Millis {
+  proved require km_done <= @course.size
+
+  prove @times_ms[..km_done].sum() <= @times_ms.sum()
+  @times_ms[..km_done].sum()
 }
 
 // Returns a time for each kilometre that's left, starting from its time in this plan. The budget

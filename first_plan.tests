@@ -50,6 +50,11 @@ test "there's no first plan if the limits add up to more than an Int holds" {
   expect FirstPlan.of([wall], 0, 1 << 61, steep) is none
 }
 
+test "the time that's due is the first plan's times so far" {
+  plan = first_plan([50, 0, -50], 930_000)
+  expect [0, 1, 2, 3].map(km_done => plan.due_ms(km_done)) == [0, 360_000, 660_000, 930_000]
+}
+
 test "a replan starts from the first plan's times, and shares the difference by grade" {
   plan = first_plan([0, 50, 0, -50], 1_230_000)
   expect plan.replan(1, 930_000) == [360_000, 300_000, 270_000]

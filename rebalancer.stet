@@ -8,14 +8,12 @@ must only panic explicitly
 import error
 import grants
 import json { Json }
-import ./course {
-  climbs_are_never_faster, distance_m, is_within_cap, is_within_limit, ties_go_to_the_earlier,
-}
+import ./course { climbs_are_never_faster, is_within_cap, is_within_limit, ties_go_to_the_earlier }
+import ./even_pace { EvenPace }
 import ./first_plan { FirstPlan }
 import ./seconds { is_rounded_fairly, nearest_total_s }
 import ./shares { are_no_longer, is_shared_by_grade, is_shared_from }
 import ./splits { furthest, is_furthest }
-import ./even_pace { Pacing }
 import ./watch { round_times }
 
 pub type Millis = course.Millis
@@ -149,10 +147,10 @@ pub fn rebalance(race: Race, recorded: [Split]) -> Plan fails SplitError | Finis
   budget_ms = finish_ms - last.elapsed_ms
   (due_ms, times_ms) = if race.hills is some(hills) {
     first = FirstPlan.of(race.course, race.target_ms, race.cap, hills) else fail FinishTooLate {}
-    (first.times_ms[..last.km].sum(), first.replan(last.km, budget_ms))
+    (first.due_ms(last.km), first.replan(last.km, budget_ms))
   } else {
-    pacing = Pacing.new(race.target_ms, distance_m(race.course), race.cap)
-    (race.even_pace_ms(last.km), pacing.spread(budget_ms, remaining))
+    even = EvenPace.of(race.course, race.target_ms, race.cap)
+    (even.due_ms(last.km), even.replan(last.km, budget_ms))
   }
 
   Plan {
@@ -194,13 +192,6 @@ fn Plan.is_for(self, race: Race) -> Bool {
   }
 
   true
-}
-
-// When a runner who kept an even pace to the target would have finished this many kilometres.
-fn Race.even_pace_ms(self, km_done: Size) -> Millis {
-  require km_done <= @course.size
-
-  Int(i128(@target_ms) * distance_m(@course[..km_done]) / distance_m(@course))
 }
 
 spec fn Race.earliest_finish_ms(self, km_done: Int, elapsed_ms: Int) -> Int {

@@ -2,6 +2,8 @@
 
 part proofs/course
 
+import ./rules/course as course_rules { is_within_cap, is_within_limit, stated_effort }
+
 pub type Millis = Int where it >= 0
 pub type Seconds = Int where it >= 0
 
@@ -31,51 +33,6 @@ pub type Effort = Int where 1000 <= it <= 40_000
 // For effort, a grade counts as this many tenths of a percent at most.
 const steepest_climb = 300
 const steepest_descent = 90
-
-// Whether running `km` in `time_ms` is no faster than `cap`.
-pub spec fn is_within_cap(km: Kilometre, time_ms: Int, cap: Int) -> Bool {
-  time_ms * 1000 >= cap * km.length_m
-}
-
-// Whether `time_ms` is within the cap, and with hill figures, within the cap times a climb's
-// effort.
-pub spec fn is_within_limit(km: Kilometre, time_ms: Int, cap: Int, hills: HillFigures?) -> Bool {
-  if hills is some(figures) and km.climb_m > 0 {
-    return time_ms * 1000 * 10_000 >= cap * km.length_m * stated_effort(km, figures)
-  }
-
-  is_within_cap(km, time_ms, cap)
-}
-
-// README.md's effort, in ten-thousandths. It doesn't use the code's figures, so that a slip there
-// can't change the rule too.
-pub spec fn stated_effort(km: Kilometre, hills: HillFigures) -> Int {
-  tenths_of_a_percent = km.climb_m.abs() * 1000 / km.length_m
-  if km.climb_m > 0 {
-    10_000 + hills.up * min(tenths_of_a_percent, 300)
-  } else {
-    10_000 - hills.down * min(tenths_of_a_percent, 90)
-  }
-}
-
-// Whether, of any two kilometres of equal length, the one with more climb has at least as long.
-pub spec fn climbs_are_never_faster(kilometres: [Kilometre], times_ms: [Millis]) -> Bool {
-  times_ms.size == kilometres.size and every i, a in kilometres {
-    every j, b in kilometres {
-      if a.length_m == b.length_m and a.climb_m > b.climb_m { times_ms[i] >= times_ms[j] }
-    }
-  }
-}
-
-// Whether, of any two kilometres of equal length and climb, the earlier has the same time as the
-// later, or a millisecond more.
-pub spec fn ties_go_to_the_earlier(kilometres: [Kilometre], times_ms: [Millis]) -> Bool {
-  times_ms.size == kilometres.size and every j in 0..kilometres.size {
-    every i in 0..j {
-      if kilometres[i] == kilometres[j] { 0 <= times_ms[i] - times_ms[j] <= 1 }
-    }
-  }
-}
 
 // The fewest whole milliseconds in which the cap allows this kilometre to be run.
 pub fn Kilometre.fastest_ms(self, cap: Pace) -> Millis {

@@ -4,12 +4,11 @@ part proofs/even_pace
 
 must not panic
 
-import ./course {
-  Kilometre, Millis, Pace, climbs_are_never_faster, distance_m, is_within_cap,
-  ties_go_to_the_earlier,
-}
+import ./course { Kilometre, Millis, Pace, distance_m }
 import ./legs { Leg, Level, fit, is_rounded_at, level_limit }
-import ./shares { has_its_share, is_shared_by_grade }
+import ./rules/course as course_rules { is_within_cap }
+import ./rules/even_pace as even_pace_rules { has_its_share, is_shared_by_grade }
+import ./rules/sharing as sharing_rules { climbs_are_never_faster, ties_go_to_the_earlier }
 import ./sharing { graded_leg, is_near_the_rate, ns_per_ms, steeper_is_no_faster, ticks_per_m }
 
 // Nanoseconds for each 1,000 metres. The slowest pace that can be asked for is the largest Int of

@@ -4,14 +4,12 @@ part proofs/first_plan
 
 must not panic
 
-import ./course {
-  HillFigures, Kilometre, Millis, Pace, climbs_are_never_faster, steeper_is_harder,
-  ties_go_to_the_earlier,
-}
+import ./course { HillFigures, Kilometre, Millis, Pace, steeper_is_harder }
 import ./legs { Leg, Level, fit, is_no_faster, is_rounded_at, level_limit, ticks_per_ms }
-import ./shares {
+import ./rules/first_plan as first_plan_rules {
   are_no_longer, has_its_effort, has_its_share_from, is_shared_by_effort, is_shared_from,
 }
+import ./rules/sharing as sharing_rules { climbs_are_never_faster, ties_go_to_the_earlier }
 import ./sharing { graded_leg, is_near_the_rate, steeper_is_no_faster }
 
 // The plan that's given before any split.

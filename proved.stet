@@ -9,10 +9,12 @@ must be proved
 import ./rebalancer {
   HillFigures, Kilometre, Millis, Pace, Plan, Race, Seconds, Split, rebalance, whole_seconds,
 }
-import ./course { climbs_are_never_faster, is_within_limit }
 import ./first_plan { FirstPlan }
-import ./seconds { fewest_times_s }
-import ./shares { fair_pace_ns, has_its_share, has_its_share_from, is_shared_by_effort }
+import ./rules/course as course_rules { is_within_limit }
+import ./rules/even_pace as even_pace_rules { has_its_share }
+import ./rules/first_plan as first_plan_rules { has_its_share_from, is_shared_by_effort }
+import ./rules/sharing as sharing_rules { climbs_are_never_faster, fair_pace_ns }
+import ./rules/watch as watch_rules { fewest_times_s }
 
 // Nobody is told that time is lost for good if some other way of running the rest, within their
 // limits, would get any of it back.

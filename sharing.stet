@@ -7,7 +7,7 @@ must not panic
 
 import ./course { Kilometre }
 import ./legs { Lead, Leg, Level, Ticks, is_no_faster, level_limit, ticks_per_ms }
-import ./shares { fair_pace_ns }
+import ./rules/sharing as sharing_rules { fair_pace_ns }
 
 // The share of a flat kilometre. Each thousandth of grade adds or removes one.
 const flat_share = 100

@@ -6,7 +6,7 @@ set -eu
 
 copy=$(mktemp -d)
 trap 'rm -rf "$copy"' EXIT
-cp -R ./*.stet proofs "$copy"
+cp -R ./*.stet proofs rules "$copy"
 cd "$copy"
 
 # Leaves the file's first claim to tests, expects that to be refused, and puts the file back.
@@ -22,7 +22,7 @@ expect_refusal() {
   mv original "$1"
 }
 
-files=$(grep -l '^  claim ' ./*.stet proofs/*.stet proofs/proved/*.stet)
+files=$(grep -l '^  claim ' ./*.stet proofs/*.stet proofs/proved/*.stet rules/*.stet)
 for file in $files; do
   expect_refusal "${file#./}"
 done

@@ -1,7 +1,7 @@
-// README.md's "Whole seconds for a watch", as rules for claims. They use none of watch.stet's
-// figures or helpers, so that a slip there can't change the rules too.
+// The rules for a watch, from README.md's "Whole seconds for a watch". They use none of
+// watch.stet's figures or helpers, so that a slip there can't change the rules too.
 
-import ./course { HillFigures, Kilometre, Millis, Pace, Seconds }
+import ../course { HillFigures, Kilometre, Millis, Pace, Seconds }
 
 // The planned total with its odd milliseconds dropped, or the least that the limits allow if that's
 // more.

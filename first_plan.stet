@@ -36,18 +36,18 @@ pub fn FirstPlan.of(
   cap: Pace,
   hills: HillFigures,
 ) -> FirstPlan? {
-  spec least_ms = course.sum(km => km.limit_ms(cap, hills))
-  claim (result is none) == (least_ms > Int.max_value())
+  spec total_limit_ms = course.sum(km => km.limit_ms(cap, hills))
+  claim (result is none) == (total_limit_ms > Int.max_value())
   claim if result is some(plan) {
     plan.course == course
       and plan.cap == cap
       and plan.hills == hills
-      and (course.is_empty() or plan.times_ms.sum() == max(target_ms, least_ms))
+      and (course.is_empty() or plan.times_ms.sum() == max(target_ms, total_limit_ms))
       and is_shared_by_effort(course, plan.times_ms, cap, hills)
   }
 
-  fastest_ms = try Millis.of(course.sum(km => km.limit_ms(cap, hills)))
-  shared = fit(max(target_ms, fastest_ms), course.map(km => effort_leg(km, cap, hills)))
+  finish_ms = try Millis.of(max(target_ms, course.sum(km => km.limit_ms(cap, hills))))
+  shared = fit(finish_ms, course.map(km => effort_leg(km, cap, hills)))
   proof starts_by_the_rules(course, cap, hills, shared.level, shared.times_ms)
   FirstPlan { course, cap, hills, times_ms: shared.times_ms, level: shared.level }
 }

@@ -31,7 +31,7 @@ pub proof fn never_gives_up_too_soon(race: Race, recorded: [Split], other_ms: [M
 }
 
 // Nobody is asked to beat their cap, or their limit on a climb.
-pub proof fn never_asks_too_much_of_a_kilometre(race: Race, recorded: [Split]) {
+pub proof fn never_asks_to_beat_a_limit(race: Race, recorded: [Split]) {
   claim if rebalance(race, recorded) returns plan { is_legal(race, plan.km_done, plan.times_ms) }
 
   if rebalance(race, recorded) returns plan {
@@ -43,11 +43,17 @@ pub proof fn never_asks_too_much_of_a_kilometre(race: Race, recorded: [Split]) {
   }
 }
 
-// Nobody who is still running is pushed to beat their target, or given no time for a kilometre.
-pub proof fn never_asks_too_much(race: Race, recorded: [Split]) {
+// Nobody who is still running is pushed to beat their target.
+pub proof fn never_asks_to_beat_the_target(race: Race, recorded: [Split]) {
   claim if rebalance(race, recorded) returns plan and plan.km_done < race.course.size {
     plan.elapsed_ms + plan.times_ms.sum() >= race.target_ms
-      and every time in plan.times_ms { time > 0 }
+  }
+}
+
+// Nobody is given no time at all for a kilometre.
+pub proof fn never_gives_a_kilometre_no_time(race: Race, recorded: [Split]) {
+  claim if rebalance(race, recorded) returns plan {
+    every time in plan.times_ms { time > 0 }
   }
 }
 

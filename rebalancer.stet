@@ -139,8 +139,8 @@ pub fn rebalance(race: Race, recorded: [Split]) -> Plan fails SplitError | Finis
 
   last = furthest(recorded, race.course.size)
   remaining = race.course[last.km..]
-  fastest_ms = remaining.sum(km => km.limit_ms(race.cap, race.hills))
-  earliest_finish_ms = Millis.of(fastest_ms + last.elapsed_ms) else fail FinishTooLate {}
+  total_limit_ms = remaining.sum(km => km.limit_ms(race.cap, race.hills))
+  earliest_finish_ms = Millis.of(total_limit_ms + last.elapsed_ms) else fail FinishTooLate {}
 
   // Once the race is over, there's nothing left to spend any spare time on.
   finish_ms = if remaining.is_empty() {

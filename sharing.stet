@@ -9,13 +9,13 @@ import ./course { Kilometre }
 import ./legs { Lead, Leg, Level, Ticks, is_no_faster, level_limit, ticks_per_ms }
 import ./rules/sharing as sharing_rules { fair_pace_ns }
 
-// The share of a flat kilometre. Each thousandth of grade adds or removes one.
+// The share of a flat kilometre. Each tenth of a percent of grade adds or removes one.
 const flat_share = 100
 
 // A grade that's steeper than 9% counts as 9%, so that every kilometre has some share.
 const steepest_grade = 90
 
-// In thousandths.
+// In tenths of a percent.
 type Grade = Int where -steepest_grade <= it <= steepest_grade
 
 pub const ns_per_ms = 1_000_000

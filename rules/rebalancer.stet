@@ -12,10 +12,10 @@ pub spec fn Plan.follows_the_rules(self, race: Race) -> Bool {
   if @km_done + @times_ms.size != race.course.size { return false }
 
   remaining = race.course[@km_done..]
-  fastest_ms = remaining.sum(km => km.limit_ms(race.cap, race.hills))
+  total_limit_ms = remaining.sum(km => km.limit_ms(race.cap, race.hills))
   allowed_ms = race.target_ms - @elapsed_ms
-  (remaining.is_empty() or @times_ms.sum() == max(allowed_ms, fastest_ms))
-    and @shortfall_ms == max(fastest_ms - allowed_ms, 0)
+  (remaining.is_empty() or @times_ms.sum() == max(allowed_ms, total_limit_ms))
+    and @shortfall_ms == max(total_limit_ms - allowed_ms, 0)
     and @finish_ms == @elapsed_ms + @times_ms.sum()
     and climbs_are_never_faster(remaining, @times_ms)
     and every i, km in remaining { is_within_cap(km, @times_ms[i], race.cap) }

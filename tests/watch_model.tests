@@ -59,9 +59,9 @@ test "whole seconds match the model, with ties and near the limits" (
   }
 
   race = Race { course, target_ms: 0, cap: 280_000 + rng.below(1000), hills }
-  fastest_ms = rebalance(race, []).finish_ms
+  earliest_finish_ms = rebalance(race, []).finish_ms
   for spare_ms in [0, 1000, 10_000, 100_000, 1_000_000] {
-    near = Race { ..race, target_ms: fastest_ms + rng.below(spare_ms + 1) }
+    near = Race { ..race, target_ms: earliest_finish_ms + rng.below(spare_ms + 1) }
     expect_like_model(near, rebalance(near, []))
     expect_like_model(near, rebalance(near, [Split { km: 0, elapsed_ms: rng.below(spare_ms + 1) }]))
   }

@@ -10,6 +10,7 @@ part proofs/legs
 must not panic
 
 import ./course { Millis }
+import ./top_up { top_up }
 
 // A tick is so short that thousands of levels change no kilometre's time by a millisecond.
 pub const ticks_per_ms = 100_000_000_000
@@ -68,42 +69,12 @@ pub fn fit(budget_ms: Millis, legs: [Leg]) -> Fit {
   // One level adds a millisecond at most, so that's all that a top-up puts between equal legs.
   prove every leg in legs { leg.time_at(level + 1) <= leg.time_at(level) + 1 }
 
-  Fit { level, times_ms: top_up(least, most, budget_ms) }
+  Fit { level, times_ms: top_up(least, most, budget_ms).map(time => Millis(time)) }
 }
 
 // Whether this is the leg's time at the level, or at the next one.
 pub spec fn is_rounded_at(level: Level, leg: Leg, time_ms: Int) -> Bool {
   level < level_limit and leg.time_at(level) <= time_ms <= leg.time_at(level + 1)
-}
-
-// Raises each time from its least toward its most, earliest first, until they add up to the budget.
-// The times may be in any unit.
-pub fn top_up(least: [i128], most: [i128], budget: Millis) -> List<Millis> {
-  proved require least.size == most.size and every i in 0..least.size { 0 <= least[i] <= most[i] }
-  proved require least.sum() <= budget <= most.sum()
-  claim result.size == least.size and result.sum() == budget
-  claim every i in 0..least.size { least[i] <= result[i] <= most[i] }
-  claim is_earliest_first(result, least, most)
-
-  var times = List<Millis>(), spare = budget - least.sum()
-  for at, time in least {
-    invariant times.size == at and spare >= 0
-    invariant times.sum() + spare + least[at..].sum() == budget
-    invariant spare == 0 or times.sum() == most[..at].sum()
-
-    extra = min(spare, most[at] - time)
-    times.push(Int(time + extra))
-    spare -= extra
-  }
-
-  times
-}
-
-// Whether a time is only raised once all those before it are at their most.
-spec fn is_earliest_first(times: [Millis], least: [i128], most: [i128]) -> Bool {
-  times.size <= least.size == most.size and every j in 0..times.size {
-    every i in 0..j { times[j] == least[j] or times[i] == most[i] }
-  }
 }
 
 // The highest level at which the legs fit the budget.

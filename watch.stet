@@ -8,8 +8,8 @@ part proofs/watch
 must not panic
 
 import ./course { HillFigures, Kilometre, Millis, Pace, Seconds, steeper_is_harder }
-import ./legs { top_up }
 import ./rules/watch as watch_rules { fewest_times_s, is_rounded_fairly, nearest_total_s }
+import ./top_up { top_up }
 
 pub data WatchPlan {
   times_s: List<Seconds>,  // `times_s[i]` is the plan's `times_ms[i]`, rounded down or up.

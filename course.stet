@@ -27,7 +27,8 @@ pub data HillFigures { up: HillFigure, down: HillFigure }
 
 pub const flat_effort = 10_000
 
-// In ten-thousandths, which is exact for a grade in tenths of a percent.
+// In ten-thousandths, which is exact for a grade in tenths of a percent. Its ends are the steepest
+// descent and the steepest climb, at figures of 100.
 pub type Effort = Int where 1000 <= it <= 40_000
 
 // For effort, a grade counts as this many tenths of a percent at most.

@@ -5,7 +5,9 @@ part proofs/first_plan
 must not panic
 
 import ./course { HillFigures, Kilometre, Millis, Pace, steeper_is_harder }
-import ./legs { Leg, Level, fit, is_no_faster, is_rounded_at, level_limit, ticks_per_ms }
+import ./legs {
+  Leg, Level, fit, is_no_faster, is_rounded_at, largest_lead, level_limit, ticks_per_ms,
+}
 import ./rules/first_plan as first_plan_rules {
   are_no_longer, has_its_effort, has_its_share_from, is_shared_by_effort, is_shared_from,
 }

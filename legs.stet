@@ -15,9 +15,11 @@ import ./top_up { top_up }
 // A tick is so short that thousands of levels change no kilometre's time by a millisecond.
 pub const ticks_per_ms = 100_000_000_000
 
+// The longest start is 1,000 m at the slowest even pace, `FinePace` in even_pace.stet.
 pub type Ticks = i128 where 0 <= it <= 1 << 110
 
-// How many ticks one level is worth.
+// How many ticks one level is worth. A step by effort is a `Length` times an `Effort`, so it runs
+// from 1 * 1000 to 1000 * 40_000. A step by grade stays within that, from 1000 to 19_000_000.
 pub type Step = Int where 1000 <= it <= 40_000_000
 
 // Even at the smallest step, this many levels outweigh any start, so they reach every plan.
@@ -25,7 +27,11 @@ pub const level_limit: i128 = 1 << 101
 
 pub type Level = i128 where -level_limit <= it <= level_limit
 
-pub type Lead = Int where -2001 <= it <= 2001
+// A lead is a `Climb`, or in `FirstPlan.leg` twice that, less one if the kilometre was topped up.
+// So the furthest from zero is that of a descent of 1,000 m.
+pub const largest_lead = 2 * 1000 + 1
+
+pub type Lead = Int where -largest_lead <= it <= largest_lead
 
 pub data Leg {
   start: Ticks,

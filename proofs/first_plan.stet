@@ -42,8 +42,9 @@ proof fn is_near_its_effort(km: Kilometre, time: Int, level: Level, cap: Pace, h
     and leg.ticks_at(level + 1) <= fair + ticks_per_ms
 }
 
-// At this level every lead is made up, and no time has yet grown by a millisecond.
-const unmoved: Level = 2001
+// At this level even the leg that lags furthest has reached its start. The one that leads furthest
+// is 4,001 steps of 19,000,000 ticks past it at most, which is less than a millisecond.
+const unmoved: Level = largest_lead
 
 proof fn goes_on_by_the_rules(plan: FirstPlan, km_done: Size, level: Level, times: [Millis]) {
   require level < level_limit, km_done + times.size == plan.course.size

@@ -23,11 +23,10 @@ pub proof fn steeper_is_no_faster(
 // A lead moves a graded leg by well under a millisecond from where the level alone would put it.
 pub proof fn is_near_the_rate(km: Kilometre, leg: Leg, level: Level) {
   require level < level_limit, leg == graded_leg(km, leg.start, leg.lead, leg.limit_ms)
-  claim leg.start + fair_pace_ns(km, 0, level) * km.length_m * 100 - ticks_per_ms
-    <= leg.ticks_at(level)
-  claim leg.ticks_at(level + 1)
-    <= leg.start + fair_pace_ns(km, 0, level) * km.length_m * 100 + ticks_per_ms
 
-  prove fair_pace_ns(km, 0, level) * km.length_m * 100
-    == level * if level < 0 { leg.step_down } else { leg.step_up }
+  spec moved = fair_pace_ns(km, 0, level) * km.length_m * ticks_per_m
+  claim leg.start + moved - ticks_per_ms <= leg.ticks_at(level)
+  claim leg.ticks_at(level + 1) <= leg.start + moved + ticks_per_ms
+
+  prove moved == level * if level < 0 { leg.step_down } else { leg.step_up }
 }

@@ -11,9 +11,8 @@ import ./rebalancer {
 }
 import ./first_plan { FirstPlan }
 import ./rules/course as course_rules { is_within_limit }
-import ./rules/even_pace as even_pace_rules { has_its_share }
-import ./rules/first_plan as first_plan_rules { has_its_share_from, is_shared_by_effort }
-import ./rules/sharing as sharing_rules { climbs_are_never_faster, fair_pace_ns }
+import ./rules/first_plan as first_plan_rules { is_shared_by_effort }
+import ./rules/sharing as sharing_rules { climbs_are_never_faster, fair_pace_ns, is_near }
 import ./rules/watch as watch_rules { fewest_times_s }
 
 // Nobody is told that time is lost for good if some other way of running the rest, within their
@@ -124,21 +123,17 @@ pub proof fn never_starts_from_another_plan(race: Race, recorded: [Split]) {
 // could be rounded away.
 pub proof fn never_ignores_a_hill(race: Race, recorded: [Split], harder: Size, easier: Size) {
   claim if rebalance(race, recorded) returns plan
-      and plan.lost_ms >= 1000 * plan.times_ms.size
-      and harder < plan.times_ms.size
-      and easier < plan.times_ms.size
-      and is_harder(race.course[plan.km_done + harder], race.course[plan.km_done + easier]) {
-    plan.times_ms[harder] > plan.times_ms[easier]
-      or plan.times_ms[harder] == plan.times_ms[easier] == race.cap
+      and should_show_the_hill(race, plan, harder, easier) {
+    shows_the_hill(race, plan, harder, easier)
   }
 
-  if rebalance(race, recorded) returns plan {
+  if rebalance(race, recorded) returns plan and should_show_the_hill(race, plan, harder, easier) {
     if race.hills is some(hills) {
       if FirstPlan.of(race.course, race.target_ms, race.cap, hills) is some(first) {
-        hills_count_from(first.times_ms, race, hills, plan, harder, easier)
+        hills_count_from_first_plan(race, plan, first.times_ms, harder, easier)
       }
     } else {
-      hills_count(race, plan, harder, easier)
+      hills_count_from_even_pace(race, plan, harder, easier)
     }
   }
 }
@@ -209,6 +204,23 @@ spec fn is_legal_on_a_watch(race: Race, plan: Plan, times_s: [Seconds]) -> Bool 
       -1000 < 1000 * time_s - plan.times_ms[i] < 1000
         and is_sustainable(race, race.course[plan.km_done + i], 1000 * time_s)
     }
+}
+
+// Whether the runner has lost a second for each kilometre that's left, and of these two of them,
+// the first is the harder.
+spec fn should_show_the_hill(race: Race, plan: Plan, harder: Size, easier: Size) -> Bool {
+  plan.lost_ms >= 1000 * plan.times_ms.size
+    and harder < plan.times_ms.size
+    and easier < plan.times_ms.size
+    and plan.km_done + plan.times_ms.size == race.course.size
+    and is_harder(race.course[plan.km_done + harder], race.course[plan.km_done + easier])
+}
+
+spec fn shows_the_hill(race: Race, plan: Plan, harder: Size, easier: Size) -> Bool {
+  harder < plan.times_ms.size
+    and easier < plan.times_ms.size
+    and (plan.times_ms[harder] > plan.times_ms[easier]
+      or plan.times_ms[harder] == plan.times_ms[easier] == race.cap)
 }
 
 // Whether these are whole kilometres, and go uphill and flat, flat and downhill, or up and down.

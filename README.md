@@ -1,16 +1,23 @@
 # rebalancer
-A Stet package for a watch companion or a coaching dashboard. It fetches a runner's live splits, and
-spreads the time that they've lost over the kilometres still to run. Climbs get a smaller share and
-descents a larger one, no kilometre is faster than the runner's cap, and any time that can't be
-recovered is reported. Given a runner's hill figures, it plans an even effort and not an even pace.
-All times are whole milliseconds, and a plan can also be had in whole seconds, for a watch.
+This is a Stet package for a watch companion or a coaching dashboard. It fetches a runner's live
+splits, and spreads the time that they've lost over the kilometres still to run. Climbs get a
+smaller share and descents a larger one, no kilometre is faster than the runner's cap, and any time
+that can't be recovered is reported. Given a runner's hill figures, it plans an even effort and not
+an even pace. All times are whole milliseconds, and a plan can also be had in whole seconds, for a
+watch.
 
 ## Using it
-Add it with `stet add DIR running/rebalancer`, and put this line below its entry in package.stet:
+Make a program, add the package from its folder, DIR, and say what the package may use:
 
-      may use grants.Site, Clock, tasks
+```sh
+stet new coach tool empty
+cd coach
+stet add DIR running/rebalancer
+echo '  may use grants.Site, Clock, tasks' >> package.stet
+```
 
-Your program picks the service's address and token, and lends the package just one request:
+Put this in src/main.stet. Your program picks the service's address and token, and lends the package
+just one request:
 
 ```stet
 import grants
@@ -23,17 +30,38 @@ const race = Race {
   cap: 280_000,          // never faster than 4:40 for a kilometre
 }
 
+fn advice(run_id: Str) -> Text {
+  plan = rebalancer.fetch_plan(race, run_id)
+  "run {plan.times_ms}, and finish {plan.shortfall_ms} ms late"
+}
+
 fn main() {
   service = web.from_env(url: "COACH_URL", bearer: "COACH_TOKEN")
   with grants.Site = grants.allow(service, [grants.get("/runs/ann/splits")]) {
-    plan = rebalancer.fetch_plan(race, "ann")
-    Console.print("run {plan.times_ms}, and finish {plan.shortfall_ms} ms late")
+    Console.print(advice("ann"))
   }
 }
 ```
 
-After a first kilometre of 5:30, that prints `run [292000, 290000, 288000], and finish 0 ms late`.
-If your program has limits, they need `may connect to $COACH_URL with COACH_TOKEN`.
+A file server can stand in for the coaching service. This one says that Ann's first kilometre took
+5:30:
+
+```sh
+mkdir -p service/runs/ann
+echo '{"splits": [{"km": 1, "elapsed_ms": 330000}]}' > service/runs/ann/splits
+python3 -m http.server 8001 --bind 127.0.0.1 -d service &
+```
+
+Add `may connect to $COACH_URL with COACH_TOKEN` to the program's limits, which the first of these
+commands does for you. Then run the program, and stop the server:
+
+```sh
+stet needs src/main.stet --fix
+COACH_URL=http://127.0.0.1:8001 COACH_TOKEN=any stet run
+kill $!
+```
+
+It prints `run [292000, 290000, 288000], and finish 0 ms late`.
 
 | Call | What it does |
 |-|-|
@@ -54,7 +82,7 @@ panics, so check outside data with `Course.of`, `Length.of`, `Climb.of`, `Millis
 | In a `Plan` | Meaning |
 |-|-|
 | `km_done`, `elapsed_ms` | The furthest split. |
-| `lost_ms` | How far the runner is behind an even pace, or with hill figures their first plan. It's negative if they're ahead. |
+| `lost_ms` | How far the runner is behind an even pace over the metres that were run, rounded up, or with hill figures behind their first plan. It's negative if they're ahead. |
 | `times_ms` | A time for each remaining kilometre, starting with `course[km_done]`. |
 | `finish_ms` | The finish that those times lead to. |
 | `shortfall_ms` | The time that can't be recovered. |
@@ -70,22 +98,27 @@ The package calls the service named `coaching` with `GET /runs/{run_id}/splits`,
 
     {"splits": [{"km": 1, "elapsed_ms": 330000}, {"km": 2, "elapsed_ms": 622000}]}
 
-`elapsed_ms` is the runner's time from the start to the end of that kilometre. Splits may be missing,
-repeated or out of order, and other fields are skipped.
+`elapsed_ms` is the runner's time from the start to the end of that kilometre. Splits may be
+missing, repeated or out of order, and other fields are skipped.
 
 `run_id` is percent-encoded, and one that could be read as `.` or `..`, or is empty, fails without
 being sent. A service that decodes the path before it routes it, as a static file server may, takes
 `ann/` for `ann`. With such a service, refuse an id from outside that has a slash in it.
 
+## Testing your program
 To test without a network, write `with rebalancer` in a .tests file, and `grants.Site` becomes the
 fake service in rebalancer.fakes. It has `start(run_id)`, `record(…)` and `is_down`.
 
 ```stet
 test "a slow first kilometre is made up" with rebalancer {
   grants.Site.record("ann", km: 1, elapsed_ms: 330_000)
-  expect rebalancer.fetch_plan(race, "ann").times_ms == [292_000, 290_000, 288_000]
+  expect advice("ann") == "run [292000, 290000, 288000], and finish 0 ms late"
 }
 ```
+
+The fake doesn't reach a function that sets its own `with grants.Site`, as `main` does above,
+because the nearest `with` wins. So keep the grant in `main`, put the work in a function that it
+calls, such as `advice`, and test that function.
 
 ## How time is shared
 Without hill figures, every kilometre starts at the even pace that meets the target. Its share of
@@ -164,7 +197,10 @@ Together they're exactly how late the watch is.
   who asks again after each kilometre may still get it back.
 
 Pass the race that the plan was made for. It panics if the plan has the wrong number of kilometres
-for that race, or beats its limits.
+for that race, or beats its limits. That check goes through the plan once, so your call can draw a
+`slow-guard` warning. It costs less than the rounding does, so put this comment above the call:
+
+    // allow(slow-guard): rounding goes through the whole plan anyway
 
 ## Limits
 - Without hill figures, a runner who is on plan is given the same pace uphill and down.
@@ -191,78 +227,82 @@ for that race, or beats its limits.
 ## The demo
 demo/main.stet replans a hilly marathon from halfway, with hill figures of 30 up and 15 down. It
 prints whole seconds, and the finish that they lead to. That's `on target`, or else it's late by one
-or both of the two parts that "Whole seconds for a watch" gives:
+or both of the two parts that "Whole seconds for a watch" gives. Run it from the package's folder:
 
-    Finish in 3:37:34.000: 7:29.680 can't be recovered, and whole seconds add 0:04.320
+```sh
+python3 -m http.server 8000 --bind 127.0.0.1 -d demo/service &
+stet build demo/main.stet -o tmp/demo
+COACH_URL=http://127.0.0.1:8000 tmp/demo ann
+kill $!
+```
 
-Any static file server can be its service:
+It prints this, with the rows for km 24 to 41 left out here:
 
-    python3 -m http.server 8000 --bind 127.0.0.1 -d demo/service &
-    stet build demo/main.stet -o tmp/demo
-    COACH_URL=http://127.0.0.1:8000 tmp/demo ann
+```text
+After km 21: 2:52.453 behind
+km  length  climb  time
+22  1000 m   -6 m  4:44
+23  1000 m    0 m  4:47
+…
+42  1000 m    0 m  4:47
+43   195 m    0 m  0:56
+Finish in 3:29:59.910: on target
+```
 
 ## What's proved
-A kilometre's limit is the cap, or on a climb with hill figures, the slower limit that "Planning by
-effort" gives.
-
-For every plan that `rebalance` or `fetch_plan` returns:
-- It starts from the furthest split.
-- If any kilometres remain, their times add up to the target minus the elapsed time, or to the
-  fastest total that the limits allow if that's longer.
-- The shortfall is exact, and no other plan within the limits would recover any of it.
-- No kilometre is faster than its limit.
+A kilometre's limit is the cap, or on a climb with hill figures, the one that "Planning by effort"
+gives. These are proved of every plan that `rebalance` or `fetch_plan` returns:
+- It starts from the furthest split, and its `lost_ms` is as the table under "Using it" says.
+- Unless the race is over, it meets the target exactly, or is the fastest that the limits allow if
+  that's later. The shortfall is exact, and no kilometre is faster than its limit.
 - Of two kilometres of equal length, the one with more climb is never the faster. If their climbs
   are equal too, the earlier has the same time or a millisecond more.
-- Lost or spare time is shared by length and grade, as "How time is shared" says. Apart from
-  rounding to milliseconds, each kilometre gets its share, or is held at its limit.
-- If the runner has lost at least a second for each kilometre that's left, the hills show in the
-  plan. Of two full kilometres, a climb is slower than a flat one or a descent, and a flat one is
-  slower than a descent, unless both are at the cap.
+- Apart from rounding to milliseconds, each kilometre gets the share that "How time is shared" or
+  "Planning by effort" gives it, or is held at its limit. Once a second is lost for each kilometre
+  that's left, full kilometres are slower uphill than on the flat, and on the flat than downhill,
+  unless both are at the cap.
+- With hill figures, it never makes one kilometre faster than in the first plan and another slower,
+  and a runner who is exactly on the first plan is given the rest of it.
 
-Without hill figures, `lost_ms` is the time behind an even pace over the metres that were run,
-rounded up. It's positive exactly when running the rest at that pace would miss the target.
+Given such a plan and its race, `whole_seconds` is proved to round as "Whole seconds for a watch"
+says, except for the ties that are named below. Its watch never beats a limit, never meets the
+target if the plan has a shortfall, and when it's late, is late by exactly those two parts. Of two
+kilometres of equal length, it never gives fewer seconds to the one with more climb, or to the
+earlier if their climbs are equal.
 
-With hill figures:
-- The first plan shares the target by length times effort. Apart from rounding to milliseconds, each
-  kilometre gets its share, or is held at its limit.
-- `lost_ms` is the elapsed time minus the first plan's times so far. A runner who ran the rest of
-  that plan would finish exactly that much later than it does.
-- A runner whose furthest split is exactly on the first plan has lost no time, and is given the rest
-  of that plan, to the millisecond.
-- No plan makes one kilometre faster than in the first plan and another slower.
+Used that way, `rebalance` and `whole_seconds` always end, don't panic unless memory runs out, and
+fail only as the table of failures says. A `SplitError` names splits that really have that fault.
+`fetch_splits` returns all the splits that your client decoded, and `fetch_plan` returns what
+`rebalance` makes of them, or fails exactly when one of the two does. This assumes that your
+`grants.Site` doesn't call back into the package.
 
-When `whole_seconds` is given one of those plans, with the race that it was made for:
-- There's a time for each remaining kilometre, and it's less than a second from the plan's.
-- The finish is the elapsed time plus those seconds.
-- No kilometre is faster than its limit.
-- Of two kilometres of equal length, the one with more climb never has fewer seconds. If their
-  climbs are equal too, the earlier never has fewer.
-- The times add up to the plan's total with its odd milliseconds dropped, unless the limits round up
-  too many of them. Then they add up to as little as any rounding within the limits could, and the
-  watch may miss a target that the plan meets.
-- If the plan has a shortfall, the watch misses the target too. A late watch never finishes before
-  its plan, and is late by exactly the shortfall plus what whole seconds add.
-- Apart from those that a limit rounds up, the times that are rounded up are the ones with the most
-  odd milliseconds.
-
-`rebalance` and `whole_seconds`, used that way, always end, and don't panic unless memory runs out.
-They fail only as the table of failures under "Using it" says, and a `SplitError` names splits that
-really have that fault.
-
-`fetch_splits` returns all the splits in the reply that your client decoded. `fetch_plan` returns
-what `rebalance` makes of them, and fails exactly when one of those two does. This assumes that your
-`grants.Site` doesn't itself call back into the package.
-
-The proofs start from the decoded reply. These are only tested:
-- that a fetch sends one GET, for the right run, and no other request
-- a fetch's retries and timeout, and reading the reply's JSON
-- that a failure reaches you unchanged from `fetch_splits` or `fetch_plan`
-- how close the shares are to those of a plain model with no rounding
-- that a runner who follows a marathon's new plan, to the millisecond, isn't given a different one
-- that plans without hill figures give each odd millisecond where earlier versions did
-- which of two times with equal odd milliseconds is rounded up, if their lengths or their whole
-  seconds differ
-- the wording of errors, the fake, and the demo, including the times in its last line
+## What's only tested
+- A fetch sends one GET, for the right run, follows your client's retries and timeout, reads the
+  reply's JSON, and passes a failure on unchanged.
+- The shares are close to those of a plain model with no rounding, and a runner who follows a
+  marathon's new plan to the millisecond isn't given a different one.
+- Without hill figures, a checksum pins which of two unequal kilometres gets an odd millisecond.
+- A watch breaks a tie in odd milliseconds as described, when the two times' lengths or whole
+  seconds differ.
+- The wording of errors, the fake, the demo and this page's examples are only tested too.
 
 The ranges of `Course`, `Length`, `Climb`, `Millis`, `Pace` and `HillFigure` are checked at run
 time, where your code makes such a value.
+
+## Working on the package
+A module's code is in NAME.stet. Where it has them, the rules that its claims name are in
+rules/NAME.stet, its lemmas in proofs/NAME.stet, and its own tests in NAME.tests.
+
+| Module | Its job |
+|-|-|
+| rebalancer | It's what importers call. |
+| course | It has the units, and one kilometre's effort and limit. |
+| splits | It finds the furthest split. |
+| even_pace, first_plan | They plan without and with hill figures. Each has `of`, `due_ms` and `replan`. |
+| sharing | It shares lost or spare time by grade, for both planners. |
+| legs, top_up | They fit times to a budget, and hand out what rounding leaves over. |
+| watch | It rounds a plan to whole seconds. |
+| proved | It says what must never happen to a runner. Its lemmas are in proofs/proved/. |
+
+The tests in tests/ see only what an importer does. To check a change, run `stet prove --thorough`
+and `stet test --thorough --scripts`. If you add a file with claims, run slow/must_be_proved.sh too.

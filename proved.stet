@@ -112,8 +112,9 @@ pub proof fn never_starts_from_another_plan(race: Race, recorded: [Split]) {
   if race.hills is some(hills)
       and rebalance(race, []) returns first
       and FirstPlan.of(race.course, race.target_ms, race.cap, hills) is some(made) {
-    // A runner with no splits is on plan, so they're given the whole of it.
     stays_on_plan(race, made.times_ms, first)
+
+    // A runner with no splits is on plan, so they're given the whole of it.
     prove first.times_ms == made.times_ms
   }
 }

@@ -115,8 +115,9 @@ proof fn moves_one_way(plan: FirstPlan, at: Size, level: Level, time: Int) {
   require at < plan.course.size, is_rounded_at(level, plan.leg(at), time)
   claim if level < unmoved { time <= plan.times_ms[at] } else { time >= plan.times_ms[at] }
 
-  // Every leg has its first time at the same level, and a higher level is never faster.
   leg = plan.leg(at)
+
+  // Every leg has its first time at the same level, and a higher level is never faster.
   prove leg.time_at(unmoved) == plan.times_ms[at]
   if level < unmoved { is_no_faster(leg, level + 1, leg, unmoved) }
 }

@@ -69,13 +69,14 @@ pub fn fit(budget_ms: Millis, legs: [Leg]) -> Fit {
   if legs.is_empty() { return Fit { level: 0, times_ms: [] } }
 
   level = last_level_within(budget_ms, legs)
-  least = legs.map(leg => leg.time_at(level))
+  var times = legs.map(leg => leg.time_at(level))
   most = legs.map(leg => leg.time_at(level + 1))
 
   // One level adds a millisecond at most, so that's all that a top-up puts between equal legs.
   prove every leg in legs { leg.time_at(level + 1) <= leg.time_at(level) + 1 }
 
-  Fit { level, times_ms: top_up(least, most, budget_ms).map(time => Millis(time)) }
+  top_up(edit times, most, budget_ms)
+  Fit { level, times_ms: times.map(time => Millis(time)) }
 }
 
 // Whether this is the leg's time at the level, or at the next one.

@@ -89,9 +89,10 @@ fn round_to(total_s: Seconds, roundings: [Rounding]) -> List<Seconds> {
     if total_there_s <= total_s { high = middle } else { low = middle }
   }
 
-  least = roundings.map(rounding => rounding.seconds_at(high))
+  var times = roundings.map(rounding => rounding.seconds_at(high))
   most = roundings.map(rounding => rounding.seconds_at(low))
-  top_up(least, most, total_s).map(time => Seconds(time))
+  top_up(edit times, most, total_s)
+  times.map(time => Seconds(time))
 }
 
 spec fn total_at(cutoff: Priority, roundings: [Rounding]) -> Int {
